@@ -1,0 +1,13 @@
+# Notes
+
+## Open questions
+- **What does "never a biased answer" ask of a source that runs dry?** We take it to mean that an answer is only given once the bits have settled it, so it's the answer that any longer stream would have given. It could also mean that the answers are exact among just the draws that happened to finish. That holds for integers. It can't hold for a draw that stops at the first digit that settles it: with one bit, a chance of 1/3 either says no or fails. So a caller who uses up a source shouldn't drop the failed draw and count the rest as a fair sample.
+- **What is an exactly distributed "fraction"?** We take it to be the "events with exact fractional odds" of the next paragraph. A uniform fraction with denominator d is an integer below d, over d.
+
+## Rules that must always hold
+1. Given fair bits, each outcome has exactly its stated probability, whatever was drawn before it.
+2. I never get an impossible outcome: one of zero weight, an integer at or above its limit, or a float outside [0, 1).
+3. The same bits always give me the same draws, however my source hands them over.
+4. If my source runs dry I get an error, and never an answer that's made from padding or from reused bits.
+5. My bits aren't wasted: a lone draw reads few, and a long run reads hardly more than its outcomes' information.
+6. Every double in [0, 1) can come up, down to the tiniest.
