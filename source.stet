@@ -1,0 +1,47 @@
+// Where bits come from: the trait that a caller's source meets, and two sources that are ready
+// made.
+
+import random
+
+// From 1 to 64 fair bits, which are the lowest `count` bits of `bits`. The highest of those comes
+// first in the stream, and any bits above them are ignored.
+pub data Chunk { bits: u64, count: Int } where 1 <= count <= 64
+
+// A stream of fair, independent bits. How it's cut into chunks makes no difference to the draws.
+pub trait Source: Owned {
+  type Failure
+
+  // Returns the next bits, or none if there will never be any more. A source whose bits are only
+  // late should wait for them. It's called only when a draw needs another bit.
+  next_chunk(edit self) -> Chunk? fails Self.Failure
+}
+
+// The source ended before a draw was settled, or an earlier draw had already failed.
+pub data Dry {}
+
+Dry is Shown {
+  fn text(self) -> Text { "the source of random bits has run dry" }
+}
+
+// The bits of some bytes, with each byte's highest bit first. It runs dry at their end.
+pub type ByteSource { bytes: List<u8>, position: Size } where position <= bytes.size
+
+pub fn ByteSource.new(take bytes: List<u8>) -> ByteSource { ByteSource { bytes, position: 0 } }
+
+pub ByteSource is Source {
+  fn next_chunk(edit self) -> Chunk? {
+    if @bytes.be64(@position) is some(bits) {
+      @position += 8
+      return Chunk { bits, count: 64 }
+    }
+
+    byte = try @bytes.get(@position)
+    @position += 1
+    Chunk { bits: byte, count: 8 }
+  }
+}
+
+// A seeded generator never runs dry, though its bits only look fair.
+pub random.Rng is Source {
+  fn next_chunk(edit self) -> Chunk? { Chunk { bits: @next(), count: 64 } }
+}
