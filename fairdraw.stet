@@ -10,6 +10,12 @@ pub type Chunk = source.Chunk
 pub type ByteSource = source.ByteSource
 pub type Dry = source.Dry
 
+// A double stores this many binary digits after its leading one.
+const fraction_bits = 52
+
+// A number that has this many zeros after its binary point is subnormal, and has no leading one.
+const subnormal_zeros = 1022
+
 // Makes draws from a source's bits. It can't be copied, since a copy would use the same bits again.
 //
 // A draw fails with Dry if the source ends before the answer is settled, and passes on any failure
@@ -29,4 +35,15 @@ pub fn Sampler.bits(edit self, count: Int) -> u64 fails Dry | S.Failure {
 
   @reader.check_usable()
   @reader.read_bits(count)
+}
+
+// Returns a uniform real number in [0, 1), rounded down to a double. So every double in that range
+// can come up, including 0 and the subnormals, and its probability is exactly the distance to the
+// next one. It takes 54 bits on average.
+pub fn Sampler.float(edit self) -> F64 fails Dry | S.Failure {
+  @reader.check_usable()
+
+  // The stream is the real number's binary digits, so its leading zeros give the exponent.
+  exponent = u64(subnormal_zeros - @reader.count_zeros(subnormal_zeros))
+  F64.from_bits((exponent << fraction_bits) | @reader.read_bits(fraction_bits))
 }

@@ -37,6 +37,28 @@ pub inline fn Reader.read_bits(edit self, count: BitCount) -> u64 fails Dry | S.
   bits | @read_buffered(missing)
 }
 
+// Reads up to and including the next one bit, and returns how many zeros came before it. If `limit`
+// zeros come first, it stops after those.
+pub inline fn Reader.count_zeros(edit self, limit: Size) -> Size fails Dry | S.Failure {
+  var zeros: Size = 0
+  loop {
+    run = min(@buffer.leading_zeros(), @buffered)
+    if run >= limit - zeros {
+      _ = @read_buffered(limit - zeros)
+      return limit
+    }
+
+    if run < @buffered {
+      _ = @read_buffered(run + 1)
+      return zeros + run
+    }
+
+    zeros += run
+    _ = @read_buffered(run)
+    @fetch()
+  }
+}
+
 inline fn Reader.read_buffered(edit self, count: BitCount) -> u64 {
   require count <= @buffered
 
