@@ -2,6 +2,7 @@
 
 pub module
 
+import ./pool { Pool, max_width }
 import ./reader { Reader }
 import ./source
 
@@ -20,13 +21,15 @@ const subnormal_zeros = 1022
 //
 // A draw fails with Dry if the source ends before the answer is settled, and passes on any failure
 // of the source's own. After either, every draw fails with Dry.
-pub unique type Sampler<S: Source> { reader: Reader<S> }
+pub unique type Sampler<S: Source> { reader: Reader<S>, pool: Pool }
 
 // Makes a sampler. It reads nothing until a draw needs a bit.
-pub fn Sampler.new(take source: S) -> Sampler<S> { Sampler { reader: Reader.new(source) } }
+pub fn Sampler.new(take source: S) -> Sampler<S> {
+  Sampler { reader: Reader.new(source), pool: Pool.new() }
+}
 
-// Returns how many of the source's bits the draws have taken. The rest of a chunk doesn't count
-// until it's taken too.
+// Returns how many of the source's bits the draws have taken, including those that are saved for
+// later draws. The rest of a chunk doesn't count until it's taken too.
 pub fn Sampler.bits_used(self) -> Int { @reader.bits_used() }
 
 // Returns the source's next `count` bits as a number, with the first of them highest.
@@ -35,6 +38,32 @@ pub fn Sampler.bits(edit self, count: Int) -> u64 fails Dry | S.Failure {
 
   @reader.check_usable()
   @reader.read_bits(count)
+}
+
+// Returns an integer from 0 to `limit - 1`, each exactly as likely as the others.
+pub fn Sampler.below(edit self, limit: Int) -> Int fails Dry | S.Failure {
+  require limit >= 1
+  claim if succeeds { 0 <= result < limit }
+
+  @reader.check_usable()
+  if limit <= 1 << max_width { return Int(@below_narrow(u64(limit))) }
+
+  // Only the leading bits go through the pool. That overshoots less than once in 2^38 tries.
+  largest = u64(limit - 1)
+  low_width = largest.bit_width() - max_width
+  loop {
+    high = @below_narrow((largest >> low_width) + 1)
+    drawn = (high << low_width) | @reader.read_bits(low_width)
+    if drawn <= largest { return Int(drawn) }
+  }
+}
+
+inline fn Sampler.below_narrow(edit self, limit: u64) -> u64 fails Dry | S.Failure {
+  require 1 <= limit <= 1 << max_width
+
+  // A power of two leaves nothing over, so it has no need of the pool or its reserve.
+  if limit.is_power_of_two() { return @reader.read_bits(limit.trailing_zeros()) }
+  @pool.draw_below(limit, edit @reader)
 }
 
 // Returns a uniform real number in [0, 1), rounded down to a double. So every double in that range

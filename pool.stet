@@ -1,0 +1,65 @@
+// Keeps the randomness that draws leave over, as one number that's uniform below `range`.
+//
+// Everything rests on that number being independent of every answer given so far. Each step here
+// keeps it so, by being one-to-one: it splits a uniform number into two independent ones, or joins
+// two into one. The idea is from Draper and Saad, "Efficient Online Random Sampling via Randomness
+// Recycling".
+
+import ./reader { Reader }
+import ./source { Dry, Source }
+
+const max_reserve = 24
+
+// The most bits that one draw may take from the pool, so that they and the reserve fit in a word.
+pub const max_width = 63 - max_reserve
+
+// The reserve stops growing after this many draws, so no more are counted.
+const max_draws = 1 << (max_reserve - 1)
+
+type Reserve = Int where 0 <= it <= max_reserve
+type DrawCount = Int where 0 <= it <= max_draws
+
+pub type Pool { value: u64 = 0, range: u64 = 1, draws: DrawCount = 0 }
+  claim @value < @range
+
+pub fn Pool.new() -> Pool { Pool {} }
+
+// Returns how many bits the next draw keeps in the pool beyond those that it needs. Each one halves
+// the chance that the draw has to start again, which is when randomness is lost. But they're read
+// before they're needed, so there are none at first, and one more each time the draws double.
+pub inline fn Pool.reserve(self) -> Reserve { @draws.bit_width() }
+
+// Takes out a uniform number below `limit`, and keeps the rest.
+pub inline fn Pool.draw_below<S: Source>(edit self, limit: u64, edit reader: Reader<S>) -> u64
+    fails Dry | S.Failure {
+  require 1 <= limit <= 1 << max_width
+  claim if succeeds { result < limit }
+
+  width = (limit - 1).bit_width() + @reserve()
+  @draws = min(@draws + 1, max_draws)
+  loop {
+    @fill(width, edit reader)
+
+    // The range is some whole runs of `limit` values, and then a partial run.
+    runs = @range / limit
+    run = @value / limit
+    place = @value % limit
+    if run < runs {
+      (@value, @range) = (run, runs)
+      return place
+    }
+
+    // The partial run would favor low answers. But the value is uniform within it, so keep that.
+    (@value, @range) = (place, @range % limit)
+  }
+}
+
+// Appends as few bits as it takes to make the range at least 2^width.
+inline fn Pool.fill<S: Source>(edit self, width: Int, edit reader: Reader<S>)
+    fails Dry | S.Failure {
+  require 0 <= width <= 63
+
+  count = max(width + 1 - @range.bit_width(), 0)
+  bits = reader.read_bits(count)
+  (@value, @range) = ((@value << count) | bits, @range << count)
+}
