@@ -2,6 +2,7 @@
 
 pub module
 
+import big { Nat }
 import ./pool { Pool, max_width }
 import ./reader { Reader }
 import ./source
@@ -56,6 +57,38 @@ pub fn Sampler.below(edit self, limit: Int) -> Int fails Dry | S.Failure {
     drawn = (high << low_width) | @reader.read_bits(low_width)
     if drawn <= largest { return Int(drawn) }
   }
+}
+
+// The same as `below`, for a limit of any length. For a limit that fits in an Int, the two give the
+// same draws. The time is linear in the limit's length.
+pub fn Sampler.below_big(edit self, limit: Nat) -> Nat fails Dry | S.Failure {
+  require not limit.is_zero()
+  claim if succeeds { result.value() < limit.value() }
+
+  if limit.to_u64() is some(word) and Int.of(word) is some(small) {
+    return Nat.from_u64(u64(@below(small)))
+  }
+
+  @reader.check_usable()
+  largest = limit.checked_sub(Nat.from_u64(1)) else panic("the limit isn't zero")
+  low_width = largest.bit_length() - max_width
+  largest_high = largest.shr(low_width).to_u64() else panic("only max_width bits are left")
+  loop {
+    drawn = @append_bits(@below_narrow(largest_high + 1), low_width)
+    if drawn.compare(largest) <= 0 { return drawn }
+  }
+}
+
+// Returns the number whose binary digits are those of `high`, and then the next `count` bits.
+fn Sampler.append_bits(edit self, high: u64, count: Size) -> Nat fails Dry | S.Failure {
+  whole = count / 64
+  partial = count % 64
+  var limbs = List.filled(whole + 2, u64(0))
+  if partial > 0 { limbs[whole + 1] = high >> (64 - partial) }
+  limbs[whole] = (high <<% partial) | @reader.read_bits(partial)
+  for at in reverse 0..whole { limbs[at] = @reader.read_bits(64) }
+  while limbs.last() == 0 { _ = limbs.pop() }
+  Nat { limbs }
 }
 
 inline fn Sampler.below_narrow(edit self, limit: u64) -> u64 fails Dry | S.Failure {
