@@ -6,11 +6,14 @@ import big { Nat }
 import ./pool { Pool, max_width }
 import ./reader { Reader }
 import ./source
+import ./weights { pick }
 
 pub trait Source = source.Source
 pub type Chunk = source.Chunk
 pub type ByteSource = source.ByteSource
 pub type Dry = source.Dry
+pub type Weights = weights.Weights
+pub type BadWeights = weights.BadWeights
 
 // A double stores this many binary digits after its leading one.
 const fraction_bits = 52
@@ -97,6 +100,12 @@ inline fn Sampler.below_narrow(edit self, limit: u64) -> u64 fails Dry | S.Failu
   // A power of two leaves nothing over, so it has no need of the pool or its reserve.
   if limit.is_power_of_two() { return @reader.read_bits(limit.trailing_zeros()) }
   @pool.draw_below(limit, edit @reader)
+}
+
+// Returns the index of one of the weights, with a probability of exactly its share of their sum.
+pub fn Sampler.choose(edit self, weights: Weights) -> Size fails Dry | S.Failure {
+  @reader.check_usable()
+  pick(weights, edit @pool, edit @reader)
 }
 
 // Returns a uniform real number in [0, 1), rounded down to a double. So every double in that range

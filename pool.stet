@@ -16,6 +16,7 @@ pub const max_width = 63 - max_reserve
 // The reserve stops growing after this many draws, so no more are counted.
 const max_draws = 1 << (max_reserve - 1)
 
+type Width = Int where 0 <= it <= max_width
 type Reserve = Int where 0 <= it <= max_reserve
 type DrawCount = Int where 0 <= it <= max_draws
 
@@ -27,7 +28,14 @@ pub fn Pool.new() -> Pool { Pool {} }
 // Returns how many bits the next draw keeps in the pool beyond those that it needs. Each one halves
 // the chance that the draw has to start again, which is when randomness is lost. But they're read
 // before they're needed, so there are none at first, and one more each time the draws double.
-pub inline fn Pool.reserve(self) -> Reserve { @draws.bit_width() }
+inline fn Pool.reserve(self) -> Reserve { @draws.bit_width() }
+
+// Counts a draw, and returns its reserve.
+inline fn Pool.begin_draw(edit self) -> Reserve {
+  reserve = @reserve()
+  @draws = min(@draws + 1, max_draws)
+  reserve
+}
 
 // Takes out a uniform number below `limit`, and keeps the rest.
 pub inline fn Pool.draw_below<S: Source>(edit self, limit: u64, edit reader: Reader<S>) -> u64
@@ -35,8 +43,7 @@ pub inline fn Pool.draw_below<S: Source>(edit self, limit: u64, edit reader: Rea
   require 1 <= limit <= 1 << max_width
   claim if succeeds { result < limit }
 
-  width = (limit - 1).bit_width() + @reserve()
-  @draws = min(@draws + 1, max_draws)
+  width = (limit - 1).bit_width() + @begin_draw()
   loop {
     @fill(width, edit reader)
 
@@ -52,6 +59,42 @@ pub inline fn Pool.draw_below<S: Source>(edit self, limit: u64, edit reader: Rea
     // The partial run would favor low answers. But the value is uniform within it, so keep that.
     (@value, @range) = (place, @range % limit)
   }
+}
+
+// Returns how many digits the next draw should take at once, to pick among 2^width outcomes. With
+// as many to spare as the reserve, they seldom fail to settle it. A first draw takes none, and so
+// reads no more than it needs.
+pub inline fn Pool.digits_to_draw(self, width: Size) -> Width {
+  min(@reserve() + min(width, @reserve()), max_width)
+}
+
+// The same as `draw_below` for a limit of 2^count, but with no division.
+pub inline fn Pool.draw_digits<S: Source>(edit self, count: Width, edit reader: Reader<S>) -> u64
+    fails Dry | S.Failure {
+  claim if succeeds { result < 1 << count }
+
+  width = count + @begin_draw()
+  mask = (u64(1) << count) - 1
+  loop {
+    @fill(width, edit reader)
+    runs = @range >> count
+    run = @value >> count
+    place = @value & mask
+    if run < runs {
+      (@value, @range) = (run, runs)
+      return place
+    }
+
+    (@value, @range) = (place, @range & mask)
+  }
+}
+
+// Adds the part of a draw that its answer didn't reveal, which has to be uniform below `range`.
+// There's room, so long as that's no more than the draw took out.
+pub inline fn Pool.put_back(edit self, value: u64, range: u64) {
+  require value < range
+
+  (@value, @range) = (@value * range + value, @range * range)
 }
 
 // Appends as few bits as it takes to make the range at least 2^width.

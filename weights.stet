@@ -1,0 +1,166 @@
+// A table of weights, and the walk along binary digits that picks one of them. boundary.stet
+// explains intervals and cells.
+
+import big { Nat }
+import hint
+import ./boundary { Boundary, Depth, kept_digits }
+import ./pool { Pool }
+import ./reader { Reader }
+import ./source { Dry, Source }
+
+// Why some numbers can't be weights. An empty list is `all_zero`.
+pub type BadWeights = negative(Size) | all_zero
+
+BadWeights is Shown {
+  fn text(self) -> Text {
+    match self {
+      :negative(at) => "the weight at index {at} is negative"
+      :all_zero => "no weight is above zero"
+    }
+  }
+}
+
+// Weights that are ready to choose from. The table never changes, so samplers can share it.
+pub type Weights {
+  exact: Exact,
+  // Outcome i has the interval from boundaries[i] to boundaries[i + 1].
+  boundaries: List<Boundary>,
+  // For each cell at `guide_depth`, the outcome that it starts in. There are at least as many of
+  // those cells as outcomes, so a search from there takes one more step at most, on average.
+  guide: List<Size>,
+  guide_depth: Depth,
+  // The outcome that has all of the weight, if one does.
+  certain: Size?,
+}
+
+// Running totals would be quicker to search, but one huge weight would make them all huge.
+type Exact = small(List<Int>) | large(List<Nat>)
+
+// Makes a table in which outcome i has the probability weights[i] / (the sum of the weights). The
+// sum doesn't have to fit in an Int.
+pub fn Weights.new(weights: [Int]) -> Weights fails BadWeights {
+  if weights.find_where(weight => weight < 0) is some(at) { fail :negative(at) }
+
+  var total: u64 = 0
+  for weight in weights {
+    total = total.checked_add(u64(weight)) else return Weights.from_big(weights.map(to_nat))
+  }
+
+  if total == 0 { fail :all_zero }
+
+  var boundaries: List<Boundary> = [Boundary.of(0, total)], sum: u64 = 0
+  for weight in weights {
+    sum += u64(weight)
+    boundaries.push(Boundary.of(sum, total))
+  }
+
+  prepare(:small(copy weights), boundaries, weights.find_where(weight => weight == total))
+}
+
+// The same as `new`, for weights of any length. It takes time in proportion to their number times
+// the length of their sum.
+pub fn Weights.from_big(take weights: List<Nat>) -> Weights fails BadWeights {
+  total = sum_of(weights)
+  if total.is_zero() { fail :all_zero }
+
+  var boundaries: List<Boundary> = [Boundary.of(0, 1)], sum = Nat.zero()
+  for weight in weights {
+    sum = sum.add(weight)
+    boundaries.push(Boundary.of_big(sum, total))
+  }
+
+  certain = weights.find(total)
+  prepare(:large(weights), boundaries, certain)
+}
+
+fn prepare(take exact: Exact, take boundaries: List<Boundary>, certain: Size?) -> Weights {
+  guide_depth = (boundaries.size - 2).bit_width()
+  var guide = List<Size>(), outcome = 0
+  for cell in 0..1 << guide_depth {
+    outcome = outcome_at(boundaries, outcome, u64(cell), guide_depth)
+    guide.push(outcome)
+  }
+
+  Weights { exact, boundaries, guide, guide_depth, certain }
+}
+
+// Returns the outcome that a cell starts in, or one a little before it.
+inline fn Weights.guess(self, cell: u64, depth: Depth) -> Size {
+  @guide[(cell << (kept_digits - depth)) >> (kept_digits - @guide_depth)]
+}
+
+// Returns the outcome that a cell starts in, given that it's no earlier than `from`.
+inline fn outcome_at(boundaries: [Boundary], from: Size, cell: u64, depth: Depth) -> Size {
+  var outcome = from
+  while boundaries[outcome + 1].first_cell_above(depth) <= cell { outcome += 1 }
+  outcome
+}
+
+// Picks an outcome. Nearly always, one helping of digits from the pool settles it.
+pub inline fn pick<S: Source>(weights: Weights, edit pool: Pool, edit reader: Reader<S>) -> Size
+    fails Dry | S.Failure {
+  if weights.certain is some(outcome) { return outcome }
+
+  depth = pool.digits_to_draw(weights.guide_depth)
+  cell = pool.draw_digits(depth, edit reader)
+  outcome = outcome_at(weights.boundaries, weights.guess(cell, depth), cell, depth)
+  first = weights.boundaries[outcome].first_cell_above(depth)
+  end = weights.boundaries[outcome + 1].cells_below(depth)
+  if cell >= end { return walk_on(weights, cell, depth, edit reader) }
+
+  // The answer doesn't tell which of its cells came up, so that's still random.
+  pool.put_back(cell - first, end - first)
+  outcome
+}
+
+// Finishes a draw whose cell has a boundary inside it, by reading one more digit at a time.
+fn walk_on<S: Source>(
+  weights: Weights,
+  start: u64,
+  start_depth: Depth,
+  edit reader: Reader<S>,
+) -> Size fails Dry | S.Failure {
+  hint.no_inline()
+  var cell = start, outcome = weights.guess(start, start_depth)
+  for depth in start_depth + 1..=kept_digits {
+    cell = 2 * cell + reader.read_bits(1)
+    outcome = outcome_at(weights.boundaries, outcome, cell, depth)
+    if cell < weights.boundaries[outcome + 1].cells_below(depth) { return outcome }
+  }
+
+  match weights.exact {
+    :small(small) => walk_exactly(small.map(to_nat), cell, edit reader)
+    :large(large) => walk_exactly(large, cell, edit reader)
+  }
+}
+
+// Finishes a draw that the kept digits didn't settle, by long division of the exact weights. With
+// fair bits, a draw gets here less than once in 2^62 for each boundary.
+fn walk_exactly<S: Source>(weights: [Nat], cell: u64, edit reader: Reader<S>) -> Size
+    fails Dry | S.Failure {
+  // Lengths are scaled so that a cell is always `total` long. `gap` is the distance from the start
+  // of the cell to the end of the outcome's interval.
+  total = sum_of(weights).to_integer()
+  var outcome = 0, depth = kept_digits
+  var gap = weights[0].shl(depth).to_integer().sub(total.mul_int(Int(cell)))
+  loop {
+    while gap.sign() <= 0 {
+      outcome += 1
+      gap = gap.add(weights[outcome].shl(depth).to_integer())
+    }
+
+    if gap.compare(total) >= 0 { return outcome }
+
+    depth += 1
+    gap = gap.shl(1)
+    if reader.read_bits(1) == 1 { gap = gap.sub(total) }
+  }
+}
+
+fn sum_of(weights: [Nat]) -> Nat {
+  var sum = Nat.zero()
+  for weight in weights { sum = sum.add(weight) }
+  sum
+}
+
+fn to_nat(weight: Int) -> Nat { Nat.from_u64(u64(weight)) }
