@@ -3,6 +3,8 @@
 pub module
 
 import big { Nat }
+import ./boundary { Boundary }
+import ./odds { decide }
 import ./pool { Pool, max_width }
 import ./reader { Reader }
 import ./source
@@ -100,6 +102,43 @@ inline fn Sampler.below_narrow(edit self, limit: u64) -> u64 fails Dry | S.Failu
   // A power of two leaves nothing over, so it has no need of the pool or its reserve.
   if limit.is_power_of_two() { return @reader.read_bits(limit.trailing_zeros()) }
   @pool.draw_below(limit, edit @reader)
+}
+
+// Returns true with a probability of exactly numerator / denominator.
+pub fn Sampler.chance(edit self, numerator: Int, denominator: Int) -> Bool fails Dry | S.Failure {
+  require 0 <= numerator <= denominator, denominator >= 1
+  claim if succeeds and numerator == 0 { not result }
+  claim if succeeds and numerator == denominator { result }
+
+  @reader.check_usable()
+  if numerator == 0 or numerator == denominator { return numerator != 0 }
+
+  (part, whole) = (u64(numerator), u64(denominator))
+  decide(
+    Boundary.of(part, whole),
+    edit @pool,
+    edit @reader,
+    () => (Nat.from_u64(part), Nat.from_u64(whole)),
+  )
+}
+
+// The same as `chance`, for a fraction of any length. Equal fractions give the same draws. Each
+// call divides the two numbers, so for many draws it's quicker to `choose` from two weights.
+pub fn Sampler.chance_big(edit self, numerator: Nat, denominator: Nat) -> Bool
+    fails Dry | S.Failure {
+  require numerator.compare(denominator) <= 0, not denominator.is_zero()
+  claim if succeeds and numerator.is_zero() { not result }
+  claim if succeeds and numerator == denominator { result }
+
+  @reader.check_usable()
+  if numerator.is_zero() or numerator == denominator { return not numerator.is_zero() }
+
+  decide(
+    Boundary.of_big(numerator, denominator),
+    edit @pool,
+    edit @reader,
+    () => (numerator, denominator),
+  )
 }
 
 // Returns the index of one of the weights, with a probability of exactly its share of their sum.

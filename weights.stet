@@ -114,7 +114,7 @@ pub inline fn pick<S: Source>(weights: Weights, edit pool: Pool, edit reader: Re
 }
 
 // Finishes a draw whose cell has a boundary inside it, by reading one more digit at a time.
-fn walk_on<S: Source>(
+pub fn walk_on<S: Source>(
   weights: Weights,
   start: u64,
   start_depth: Depth,

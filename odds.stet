@@ -1,0 +1,40 @@
+// Decides an event with one boundary and no table. It gives the same draws as a table of two
+// weights would, the first of them for the event.
+
+import big { Nat }
+import ./boundary { Boundary }
+import ./pool { Pool }
+import ./reader { Reader }
+import ./source { Dry, Source }
+import ./weights { Weights, walk_on }
+
+// Returns whether the event happens. Its probability is `boundary`, which is strictly between 0
+// and 1. `fraction` gives that as an exact numerator and denominator, and is seldom called.
+pub inline fn decide<S: Source>(
+  boundary: Boundary,
+  edit pool: Pool,
+  edit reader: Reader<S>,
+  fraction: fn() -> (Nat, Nat),
+) -> Bool fails Dry | S.Failure {
+  depth = pool.digits_to_draw(1)
+  cell = pool.draw_digits(depth, edit reader)
+  below = boundary.cells_below(depth)
+  above = boundary.first_cell_above(depth)
+
+  // This is true if below <= cell < above. It's one test, so that it doesn't branch on the answer.
+  if cell -% below < above - below {
+    (numerator, denominator) = fraction()
+    return walk_on(two_weights(numerator, denominator), cell, depth, edit reader) == 0
+  }
+
+  happens = cell < below
+  first = if happens { 0 } else { above }
+  end = if happens { below } else { u64(1) << depth }
+  pool.put_back(cell - first, end - first)
+  happens
+}
+
+fn two_weights(numerator: Nat, denominator: Nat) -> Weights {
+  against = denominator.checked_sub(numerator) else panic("the probability is at most 1")
+  Weights.from_big([numerator, against]) catch _ { panic("the denominator isn't zero") }
+}
