@@ -1,0 +1,155 @@
+// Compares the sampler with the plain version, on mixtures of every kind of draw.
+
+import random
+import ./pool { pool_after }
+import ./tests/plain { OutOfBits, Plain, nat }
+import ./tests/script { ChunkSize, Script, bits_of, bits_of_words, playing }
+
+type Whole = Int where it >= 0
+type Limbs = List<u64> where it.size <= 3
+type BitCount = Int where 0 <= it <= 64
+type Doublings = Int where 0 <= it <= 26
+type Wholes = List<Whole> where it.size <= 9
+type Bigs = List<Limbs> where it.size <= 5
+
+type Draw =
+  | bits(BitCount)
+  | below(Whole)
+  | below_big(Limbs)
+  | chance(Whole, Whole)
+  | chance_big(Limbs, Limbs)
+  | choose(Wholes)
+  | choose_big(Bigs)
+  | float
+
+type Draws = List<Draw> where it.size <= 24
+
+// Returns a sampler with the reserve of one that has made `draws` draws.
+fn seasoned(stream: [Bool], chunk_size: ChunkSize, draws: Size) -> Sampler<Script> {
+  var sampler = playing(stream, chunk_size)
+  sampler.pool = pool_after(draws)
+  sampler
+}
+
+// Each draw's numbers are adjusted to make it a valid one, and its answer is written as text.
+fn real_answer(edit sampler: Sampler<Script>, draw: Draw) -> Text {
+  match draw {
+    :bits(count) => "{sampler.bits(count)}"
+    :below(limit) => "{sampler.below(max(limit, 1))}"
+    :below_big(limit) => "{sampler.below_big(positive(limit))}"
+    :chance(a, b) => "{sampler.chance(min(a, b), max(max(a, b), 1))}"
+    :chance_big(a, b) =>
+      "{sampler.chance_big(Nat.from_limbs(a), Nat.from_limbs(a).add(positive(b)))}"
+    :choose(shares) => "{sampler.choose(Weights.new(with_a_one(shares)))}"
+    :choose_big(shares) => "{sampler.choose(Weights.from_big(big_with_a_one(shares)))}"
+    :float => "{sampler.float()}"
+  }
+}
+
+fn plain_answer(edit model: Plain, draw: Draw) -> Text {
+  match draw {
+    :bits(count) => "{model.append_bits(nat(0), count)}"
+    :below(limit) => "{model.below(nat(max(limit, 1)))}"
+    :below_big(limit) => "{model.below(positive(limit))}"
+    :chance(a, b) => "{model.chance(nat(min(a, b)), nat(max(max(a, b), 1)))}"
+    :chance_big(a, b) => "{model.chance(Nat.from_limbs(a), Nat.from_limbs(a).add(positive(b)))}"
+    :choose(shares) => "{model.choose(with_a_one(shares).map(nat))}"
+    :choose_big(shares) => "{model.choose(big_with_a_one(shares))}"
+    :float => "{model.float()}"
+  }
+}
+
+fn positive(limbs: [u64]) -> Nat { Nat.from_limbs(limbs).add(nat(1)) }
+fn with_a_one(shares: [Whole]) -> List<Int> { shares.map(share => Int(share)) + [1, 0] }
+
+fn big_with_a_one(shares: [Limbs]) -> List<Nat> {
+  [nat(1)] + shares.map(share => Nat.from_limbs(share))
+}
+
+// Expects the same answers and the same use of bits, and an error exactly when the bits run out.
+// From then on, every draw has to fail.
+fn expect_agreement(draws: [Draw], stream: [Bool], chunk_size: ChunkSize, earlier_draws: Size) {
+  var sampler = seasoned(stream, chunk_size, earlier_draws)
+  var model = Plain.new(copy stream, earlier_draws)
+  for at, draw in draws {
+    expected = plain_answer(edit model, draw) catch OutOfBits(_) {
+      for later in draws[at..] { expect real_answer(edit sampler, later) fails Dry {} }
+      return
+    }
+
+    expect real_answer(edit sampler, draw) == expected
+    expect sampler.bits_used() == model.used
+  }
+}
+
+test "it agrees with the plain version on fair bits, until they run out" (
+  draws: Draws,
+  seed: u64,
+  chunk_size: ChunkSize,
+  doublings: Doublings,
+) {
+  var generator = random.new(seed)
+  stream = bits_of_words(List.filled_by(30, _ => generator.next()))
+  expect_agreement(draws, stream[..generator.below(stream.size)], chunk_size, (1 << doublings) - 1)
+}
+
+// Generated words are often all zeros or all ones, which leads to restarts and long walks.
+test "it agrees with the plain version on lopsided bits" (
+  draws: Draws,
+  words: List<u64>,
+  chunk_size: ChunkSize,
+  doublings: Doublings,
+) {
+  expect_agreement(draws, bits_of_words(words), chunk_size, (1 << doublings) - 1)
+}
+
+type Followed = Int where 0 <= it <= 260
+
+// Fair bits would all but never get past the digits that a table keeps, so these are made to.
+test "it agrees with the plain version on bits that follow a boundary" (
+  shares: Bigs,
+  pick: u8,
+  followed: Followed,
+  tail: u64,
+) {
+  exact = big_with_a_one(shares)
+  var part = nat(0), total = nat(0)
+  for at, weight in exact {
+    if at < Int(pick) % exact.size { part = part.add(weight) }
+    total = total.add(weight)
+  }
+
+  digits = part.shl(followed).div_rem(total)?.quotient else panic("the total isn't zero")
+  stream = List.filled_by(followed, at => digits.has_bit(followed - 1 - at))
+  expect_agreement([:choose_big(shares), :below(6)], stream + bits_of_words([tail]), 64, 0)
+}
+
+test "it agrees with the plain version at the widest draws, with the full reserve" (seed: u64) {
+  var generator = random.new(seed)
+  stream = bits_of_words(List.filled_by(12, _ => generator.next()))
+  widest: List<Draw> = [
+    :below((1 << 39) - 1),
+    :below((1 << 38) + 1),
+    :below(1 << 39),
+    :below((1 << 39) + 1),
+    :below(Int.max_value()),
+    :chance(Int.max_value() - 1, Int.max_value()),
+    :below_big([1 << 63]),
+    :choose([Int.max_value(), Int.max_value() - 1]),
+    :choose([Int.max_value(), Int.max_value(), 1]),
+  ]
+
+  expect_agreement(widest, stream, 64, 1 << 30)
+}
+
+test "it agrees with the plain version on a table that takes the pool's widest draw" {
+  shares = List.filled_by(33_000, at => at % 7)
+  stream = bits_of_words([0x1234_5678_9abc_def0, 0x0fed_cba9_8765_4321, 0x5555_aaaa_3333_cccc])
+  table = Weights.new(shares)
+  var sampler = seasoned(stream, 64, 1 << 30), model = Plain.new(stream, 1 << 30)
+  for _ in 0..3 {
+    expect sampler.choose(table) == model.choose(shares.map(nat))
+  }
+
+  expect sampler.bits_used() == model.used
+}
