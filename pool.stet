@@ -5,6 +5,7 @@
 // two into one. The idea is from Draper and Saad, "Efficient Online Random Sampling via Randomness
 // Recycling".
 
+import hint
 import ./reader { Reader }
 import ./source { Dry, Source }
 
@@ -43,9 +44,10 @@ pub inline fn Pool.draw_below<S: Source>(edit self, limit: u64, edit reader: Rea
   require 1 <= limit <= 1 << max_width
   claim if succeeds { result < limit }
 
-  width = (limit - 1).bit_width() + @begin_draw()
+  reserve = @begin_draw()
+  width = (limit - 1).bit_width() + reserve
   loop {
-    @fill(width, edit reader)
+    if @range >> width == 0 { @fill(min(width + reserve, 63), edit reader) }
 
     // The range is some whole runs of `limit` values, and then a partial run.
     runs = @range / limit
@@ -73,10 +75,11 @@ pub inline fn Pool.draw_digits<S: Source>(edit self, count: Width, edit reader: 
     fails Dry | S.Failure {
   claim if succeeds { result < 1 << count }
 
-  width = count + @begin_draw()
+  reserve = @begin_draw()
+  width = count + reserve
   mask = (u64(1) << count) - 1
   loop {
-    @fill(width, edit reader)
+    if @range >> width == 0 { @fill(min(width + reserve, 63), edit reader) }
     runs = @range >> count
     run = @value >> count
     place = @value & mask
@@ -97,12 +100,13 @@ pub inline fn Pool.put_back(edit self, value: u64, range: u64) {
   (@value, @range) = (@value * range + value, @range * range)
 }
 
-// Appends as few bits as it takes to make the range at least 2^width.
-inline fn Pool.fill<S: Source>(edit self, width: Int, edit reader: Reader<S>)
-    fails Dry | S.Failure {
-  require 0 <= width <= 63
+// Appends as few bits as it takes to make the range at least 2^width. A draw that runs short asks
+// for a second reserve, so that the next few can skip this call.
+fn Pool.fill<S: Source>(edit self, width: Int, edit reader: Reader<S>) fails Dry | S.Failure {
+  require 0 <= width <= 63, @range >> width == 0
 
-  count = max(width + 1 - @range.bit_width(), 0)
+  hint.no_inline()
+  count = width + 1 - @range.bit_width()
   bits = reader.read_bits(count)
   (@value, @range) = ((@value << count) | bits, @range << count)
 }

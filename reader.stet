@@ -27,6 +27,8 @@ pub inline fn Reader.check_usable(self) fails Dry {
 
 // Returns the next `count` bits, with the first of them highest.
 pub inline fn Reader.read_bits(edit self, count: BitCount) -> u64 fails Dry | S.Failure {
+  if count <= @buffered { return @read_buffered(count) }
+
   var bits: u64 = 0, missing: BitCount = count
   while missing > @buffered {
     missing -= @buffered

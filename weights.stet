@@ -25,6 +25,8 @@ pub type Weights {
   exact: Exact,
   // Outcome i has the interval from boundaries[i] to boundaries[i + 1].
   boundaries: List<Boundary>,
+  // How many bits it takes to number the outcomes.
+  width: Size,
   // For each cell at `guide_depth`, the outcome that it starts in. There are at least as many of
   // those cells as outcomes, so a search from there takes one more step at most, on average.
   guide: List<Size>,
@@ -74,14 +76,17 @@ pub fn Weights.from_big(take weights: List<Nat>) -> Weights fails BadWeights {
 }
 
 fn prepare(take exact: Exact, take boundaries: List<Boundary>, certain: Size?) -> Weights {
-  guide_depth = (boundaries.size - 2).bit_width()
+  width = (boundaries.size - 2).bit_width()
+
+  // A finer guide makes the search's branch predictable, which pays while it fits in the cache.
+  guide_depth = max(width, min(width + 3, 14))
   var guide = List<Size>(), outcome = 0
   for cell in 0..1 << guide_depth {
     outcome = outcome_at(boundaries, outcome, u64(cell), guide_depth)
     guide.push(outcome)
   }
 
-  Weights { exact, boundaries, guide, guide_depth, certain }
+  Weights { exact, boundaries, width, guide, guide_depth, certain }
 }
 
 // Returns the outcome that a cell starts in, or one a little before it.
@@ -101,7 +106,7 @@ pub inline fn pick<S: Source>(weights: Weights, edit pool: Pool, edit reader: Re
     fails Dry | S.Failure {
   if weights.certain is some(outcome) { return outcome }
 
-  depth = pool.digits_to_draw(weights.guide_depth)
+  depth = pool.digits_to_draw(weights.width)
   cell = pool.draw_digits(depth, edit reader)
   outcome = outcome_at(weights.boundaries, weights.guess(cell, depth), cell, depth)
   first = weights.boundaries[outcome].first_cell_above(depth)

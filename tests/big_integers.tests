@@ -34,8 +34,8 @@ test "the largest integer can come up, and the limit itself starts the draw agai
   var fits = playing(bits_of(largest.to_radix(2)))
   expect fits.below_big(limit) == largest
 
-  // The second try reads one bit more than the first, for the pool's reserve.
-  var overshoots = playing(bits_of(limit.to_radix(2)) + List.filled(width + 1, false) + [true])
+  // The second try reads two bits more than the first, which stay in the pool.
+  var overshoots = playing(bits_of(limit.to_radix(2)) + List.filled(width + 2, false) + [true])
   expect overshoots.below_big(limit) == Nat.from_u64(1)
 }
 

@@ -37,12 +37,13 @@ test "an integer is below its limit" (limits: List<Limit>, seed: u64) {
 }
 
 test "a wide draw that overshoots its limit starts again" {
-  // Just above 2^40, a try is 39 bits through the pool and then 2 more.
+  // Just above 2^40, a try is 39 bits through the pool and then 2 more. The second try also reads
+  // 2 bits that stay in the pool.
   high = bits_of_words([1 << 38])[25..]
   limit = (1 << 40) + 2
   var fits = playing(high + bits_of("01"))
   expect fits.below(limit) == limit - 1
-  var overshoots = playing(high + bits_of("10") + List.filled(40, false) + bits_of("11"))
+  var overshoots = playing(high + bits_of("10") + List.filled(41, false) + bits_of("11"))
   expect overshoots.below(limit) == 3
 }
 

@@ -34,11 +34,14 @@ fn Plain.reserve(self) -> Int { min(@draws.bit_width(), 24) }
 
 fn Plain.from_pool(edit self, limit: Nat) -> Nat {
   enough = nat(1).shl(minus(limit, nat(1)).bit_length() + @reserve())
+  plenty = enough.shl(@reserve())
   @draws += 1
   loop {
-    while is_less(@range, enough) {
-      @value = @append_bits(copy @value, 1)
-      @range = @range.shl(1)
+    if is_less(@range, enough) {
+      while is_less(@range, plenty) and @range.bit_length() < 64 {
+        @value = @append_bits(copy @value, 1)
+        @range = @range.shl(1)
+      }
     }
 
     usable = divide(@range, limit).mul(limit)
