@@ -31,36 +31,13 @@ pub fn Pool.new() -> Pool { Pool {} }
 // before they're needed, so there are none at first, and one more each time the draws double.
 inline fn Pool.reserve(self) -> Reserve { @draws.bit_width() }
 
-// Counts a draw, and returns its reserve.
-inline fn Pool.begin_draw(edit self) -> Reserve {
-  reserve = @reserve()
-  @draws = min(@draws + 1, max_draws)
-  reserve
-}
-
 // Takes out a uniform number below `limit`, and keeps the rest.
 pub inline fn Pool.draw_below<S: Source>(edit self, limit: u64, edit reader: Reader<S>) -> u64
     fails Dry | S.Failure {
   require 1 <= limit <= 1 << max_width
   claim if succeeds { result < limit }
 
-  reserve = @begin_draw()
-  width = (limit - 1).bit_width() + reserve
-  loop {
-    if @range >> width == 0 { @fill(min(width + reserve, 63), edit reader) }
-
-    // The range is some whole runs of `limit` values, and then a partial run.
-    runs = @range / limit
-    run = @value / limit
-    place = @value % limit
-    if run < runs {
-      (@value, @range) = (run, runs)
-      return place
-    }
-
-    // The partial run would favor low answers. But the value is uniform within it, so keep that.
-    (@value, @range) = (place, @range % limit)
-  }
+  @draw((limit - 1).bit_width(), edit reader, number => (number / limit, number % limit))
 }
 
 // Returns how many digits the next draw should take at once, to pick among 2^width outcomes. With
@@ -75,20 +52,33 @@ pub inline fn Pool.draw_digits<S: Source>(edit self, count: Width, edit reader: 
     fails Dry | S.Failure {
   claim if succeeds { result < 1 << count }
 
-  reserve = @begin_draw()
-  width = count + reserve
   mask = (u64(1) << count) - 1
+  @draw(count, edit reader, number => (number >> count, number & mask))
+}
+
+// `divide` gives a number's quotient and remainder by the limit, which is at most 2^width.
+inline fn Pool.draw<S: Source>(
+  edit self,
+  width: Width,
+  edit reader: Reader<S>,
+  divide: fn(u64) -> (u64, u64),
+) -> u64 fails Dry | S.Failure {
+  reserve = @reserve()
+  @draws = min(@draws + 1, max_draws)
   loop {
-    if @range >> width == 0 { @fill(min(width + reserve, 63), edit reader) }
-    runs = @range >> count
-    run = @value >> count
-    place = @value & mask
+    // A draw that runs short reads a second reserve, so that the next few needn't read at all.
+    if @range >> (width + reserve) == 0 { @fill(min(width + 2 * reserve, 63), edit reader) }
+
+    // The range is some whole runs, each as long as the limit, and then a partial run.
+    (runs, partial) = divide(@range)
+    (run, place) = divide(@value)
     if run < runs {
       (@value, @range) = (run, runs)
       return place
     }
 
-    (@value, @range) = (place, @range & mask)
+    // The partial run would favor low answers. But the value is uniform within it, so keep that.
+    (@value, @range) = (place, partial)
   }
 }
 
@@ -100,8 +90,7 @@ pub inline fn Pool.put_back(edit self, value: u64, range: u64) {
   (@value, @range) = (@value * range + value, @range * range)
 }
 
-// Appends as few bits as it takes to make the range at least 2^width. A draw that runs short asks
-// for a second reserve, so that the next few can skip this call.
+// Appends as few bits as it takes to make the range at least 2^width.
 fn Pool.fill<S: Source>(edit self, width: Int, edit reader: Reader<S>) fails Dry | S.Failure {
   require 0 <= width <= 63, @range >> width == 0
 

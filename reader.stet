@@ -27,16 +27,20 @@ pub inline fn Reader.check_usable(self) fails Dry {
 
 // Returns the next `count` bits, with the first of them highest.
 pub inline fn Reader.read_bits(edit self, count: BitCount) -> u64 fails Dry | S.Failure {
+  claim if succeeds { result < 1 << count }
+
   if count <= @buffered { return @read_buffered(count) }
 
   var bits: u64 = 0, missing: BitCount = count
   while missing > @buffered {
+    invariant missing <= count and bits < 1 << (count - missing)
+
     missing -= @buffered
-    bits |= shift_left(@read_buffered(@buffered), missing)
+    bits = @append_buffered(bits, count - missing - @buffered, @buffered)
     @fetch()
   }
 
-  bits | @read_buffered(missing)
+  @append_buffered(bits, count - missing, missing)
 }
 
 // Reads up to and including the next one bit, and returns how many zeros came before it. If `limit`
@@ -61,8 +65,17 @@ pub inline fn Reader.count_zeros(edit self, limit: Size) -> Size fails Dry | S.F
   }
 }
 
+// Reads `count` bits onto the end of `bits`, which has `width` of them so far.
+inline fn Reader.append_buffered(edit self, bits: u64, width: BitCount, count: BitCount) -> u64 {
+  require count <= @buffered, width + count <= 64
+  claim if bits < 1 << width { result < 1 << (width + count) } by bits
+
+  shift_left(bits, count) | @read_buffered(count)
+}
+
 inline fn Reader.read_buffered(edit self, count: BitCount) -> u64 {
   require count <= @buffered
+  claim result < 1 << count
 
   bits = shift_right(@buffer, 64 - count)
   @buffer = shift_left(@buffer, count)
