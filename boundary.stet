@@ -16,12 +16,16 @@ pub type Boundary { digits: u64 } where digits <= 1 << 63
 
 pub inline fn Boundary.of(part: u64, whole: u64) -> Boundary {
   require part <= whole, whole > 0
+  claim result.stands_for(part, whole)
 
   (quotient, remainder) = (part >> 2).div_wide(part <<% kept_digits, whole)
   Boundary { digits: 2 * quotient + u64(Int(remainder != 0)) }
 }
 
 pub fn Boundary.of_big(part: Nat, whole: Nat) -> Boundary {
+  claim result.stands_for(part.value(), whole.value())
+
+  proof big.power_of_two_is_shift(kept_digits)
   division = part.shl(kept_digits).long_div_rem(whole) else panic("the whole isn't zero")
   quotient = division.quotient.to_u64() else panic("the part is no more than the whole")
   Boundary { digits: 2 * quotient + u64(Int(not division.remainder.is_zero())) }
@@ -33,4 +37,48 @@ pub inline fn Boundary.cells_below(self, depth: Depth) -> u64 { @digits >> (63 -
 // Returns the first cell that lies wholly at or above the boundary.
 pub inline fn Boundary.first_cell_above(self, depth: Depth) -> u64 {
   (@digits + ((u64(1) << (63 - depth)) - 1)) >> (63 - depth)
+}
+
+// Whether this is the boundary at part / whole.
+pub spec fn Boundary.stands_for(self, part: Int, whole: Int) -> Bool {
+  scaled = part * (1 << kept_digits)
+  whole > 0 and @digits == 2 * (scaled / whole) + (if scaled % whole == 0 { 0 } else { 1 })
+}
+
+// The kept digits place every cell just as the exact fraction would.
+pub proof fn nothing_is_rounded(
+  boundary: Boundary,
+  part: Int,
+  whole: Int,
+  cell: Int,
+  depth: Depth,
+) {
+  require 0 <= part, boundary.stands_for(part, whole)
+  claim (cell < boundary.cells_below(depth)) == ((cell + 1) * whole <= part * (1 << depth))
+  claim (cell >= boundary.first_cell_above(depth)) == (cell * whole >= part * (1 << depth))
+
+  spec size = 1 << (kept_digits - depth)  // A cell's length, in units of the last kept digit.
+  spec scaled = part * (1 << kept_digits)
+  shift_of_sum(depth, kept_digits - depth)
+  prove scaled == part * (1 << depth) * size
+  prove 1 << (63 - depth) == 2 * size
+  prove boundary.cells_below(depth) == boundary.digits / (2 * size)
+  prove boundary.first_cell_above(depth) == (boundary.digits + 2 * size - 1) / (2 * size)
+  prove (cell < boundary.cells_below(depth)) == (2 * ((cell + 1) * size) <= boundary.digits)
+  prove (cell >= boundary.first_cell_above(depth)) == (2 * (cell * size) >= boundary.digits)
+  compares_exactly(boundary, part, whole, (cell + 1) * size)
+  compares_exactly(boundary, part, whole, cell * size)
+  cancel((cell + 1) * whole, part * (1 << depth), size)
+  cancel(part * (1 << depth), cell * whole, size)
+}
+
+proof fn compares_exactly(boundary: Boundary, part: Int, whole: Int, point: Int) {
+  require 0 <= part, boundary.stands_for(part, whole)
+  claim (2 * point <= boundary.digits) == (point * whole <= part * (1 << kept_digits))
+  claim (2 * point >= boundary.digits) == (point * whole >= part * (1 << kept_digits))
+}
+
+proof fn cancel(a: Int, b: Int, factor: Int) {
+  require factor > 0
+  claim (a <= b) == (a * factor <= b * factor)
 }

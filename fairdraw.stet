@@ -151,6 +151,8 @@ pub fn Sampler.choose(edit self, weights: Weights) -> Size fails Dry | S.Failure
 // can come up, including 0 and the subnormals, and its probability is exactly the distance to the
 // next one. It takes 54 bits on average.
 pub fn Sampler.float(edit self) -> F64 fails Dry | S.Failure {
+  claim if succeeds { 0.0 <= result < 1.0 }
+
   @reader.check_usable()
 
   // The stream is the real number's binary digits, so its leading zeros give the exponent.
