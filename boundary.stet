@@ -45,6 +45,11 @@ pub spec fn Boundary.stands_for(self, part: Int, whole: Int) -> Bool {
   whole > 0 and @digits == 2 * (scaled / whole) + (if scaled % whole == 0 { 0 } else { 1 })
 }
 
+// Whether the boundary is no later than the start of a cell.
+pub spec fn Boundary.is_at_most(self, cell: Int, depth: Depth) -> Bool {
+  @digits <= cell * (1 << (63 - depth))
+}
+
 // The kept digits place every cell just as the exact fraction would.
 pub proof fn nothing_is_rounded(
   boundary: Boundary,

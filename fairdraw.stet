@@ -143,6 +143,10 @@ pub fn Sampler.chance_big(edit self, numerator: Nat, denominator: Nat) -> Bool
 
 // Returns the index of one of the weights, with a probability of exactly its share of their sum.
 pub fn Sampler.choose(edit self, weights: Weights) -> Size fails Dry | S.Failure {
+  claim if succeeds {
+    result < weights.values().size and weights.values()[result] != 0
+  }
+
   @reader.check_usable()
   pick(weights, edit @pool, edit @reader)
 }

@@ -34,6 +34,9 @@ pub type Weights {
   // The outcome that has all of the weight, if one does.
   certain: Size?,
 }
+  claim zero_weights_are_empty(@exact.values(), @boundaries)
+  claim if @certain is some(outcome) { is_possible(@exact.values(), outcome) }
+  claim every cell, outcome in @guide { starts_by(@boundaries, outcome, cell, @guide_depth) }
 
 // Running totals would be quicker to search, but one huge weight would make them all huge.
 type Exact = small(List<Int>) | large(List<Nat>)
@@ -41,6 +44,9 @@ type Exact = small(List<Int>) | large(List<Nat>)
 // Makes a table in which outcome i has the probability weights[i] / (the sum of the weights). The
 // sum doesn't have to fit in an Int.
 pub fn Weights.new(weights: [Int]) -> Weights fails BadWeights {
+  claim fails == (weights.any(weight => weight < 0) or weights.all(weight => weight == 0))
+  claim if succeeds { result.values() == weights }
+
   if weights.find_where(weight => weight < 0) is some(at) { fail :negative(at) }
 
   var total: u64 = 0
@@ -51,7 +57,10 @@ pub fn Weights.new(weights: [Int]) -> Weights fails BadWeights {
   if total == 0 { fail :all_zero }
 
   var boundaries: List<Boundary> = [Boundary.of(0, total)], sum: u64 = 0
-  for weight in weights {
+  for at, weight in weights {
+    invariant zero_weights_are_empty(weights[..at], boundaries)
+    invariant boundaries[at].stands_for(sum, total) and boundaries[0].stands_for(0, 1)
+
     sum += u64(weight)
     boundaries.push(Boundary.of(sum, total))
   }
@@ -62,11 +71,18 @@ pub fn Weights.new(weights: [Int]) -> Weights fails BadWeights {
 // The same as `new`, for weights of any length. It takes time in proportion to their number times
 // the length of their sum.
 pub fn Weights.from_big(take weights: List<Nat>) -> Weights fails BadWeights {
+  claim fails == (old weights).all(weight => weight.value() == 0)
+  claim if succeeds { result.values() == values_of(old weights) }
+
   total = sum_of(weights)
   if total.is_zero() { fail :all_zero }
 
   var boundaries: List<Boundary> = [Boundary.of(0, 1)], sum = Nat.zero()
-  for weight in weights {
+  for at, weight in weights {
+    invariant zero_weights_are_empty(values_of(weights)[..at], boundaries)
+    invariant boundaries[at].stands_for(sum.value(), total.value())
+      and boundaries[0].stands_for(0, 1)
+
     sum = sum.add(weight)
     boundaries.push(Boundary.of_big(sum, total))
   }
@@ -76,12 +92,19 @@ pub fn Weights.from_big(take weights: List<Nat>) -> Weights fails BadWeights {
 }
 
 fn prepare(take exact: Exact, take boundaries: List<Boundary>, certain: Size?) -> Weights {
+  proved require zero_weights_are_empty(exact.values(), boundaries), boundaries[0].stands_for(0, 1)
+  proved require if certain is some(outcome) { is_possible(exact.values(), outcome) }
+  claim result.values() == (old exact).values()
+
   width = (boundaries.size - 2).bit_width()
 
   // A finer guide makes the search's branch predictable, which pays while it fits in the cache.
   guide_depth = max(width, min(width + 3, 14))
   var guide = List<Size>(), outcome = 0
   for cell in 0..1 << guide_depth {
+    invariant guide.size == cell and starts_by(boundaries, outcome, cell, guide_depth)
+    invariant every at, found in guide { starts_by(boundaries, found, at, guide_depth) }
+
     outcome = outcome_at(boundaries, outcome, u64(cell), guide_depth)
     guide.push(outcome)
   }
@@ -91,19 +114,31 @@ fn prepare(take exact: Exact, take boundaries: List<Boundary>, certain: Size?) -
 
 // Returns the outcome that a cell starts in, or one a little before it.
 inline fn Weights.guess(self, cell: u64, depth: Depth) -> Size {
+  claim starts_by(@boundaries, result, cell, depth)
+
   @guide[(cell << (kept_digits - depth)) >> (kept_digits - @guide_depth)]
 }
 
 // Returns the outcome that a cell starts in, given that it's no earlier than `from`.
 inline fn outcome_at(boundaries: [Boundary], from: Size, cell: u64, depth: Depth) -> Size {
+  proved require starts_by(boundaries, from, cell, depth)
+  claim starts_by(boundaries, result, cell, depth) and result + 1 < boundaries.size
+
   var outcome = from
-  while boundaries[outcome + 1].first_cell_above(depth) <= cell { outcome += 1 }
+  while boundaries[outcome + 1].first_cell_above(depth) <= cell {
+    invariant starts_by(boundaries, outcome, cell, depth)
+
+    outcome += 1
+  }
+
   outcome
 }
 
 // Picks an outcome. Nearly always, one helping of digits from the pool settles it.
 pub inline fn pick<S: Source>(weights: Weights, edit pool: Pool, edit reader: Reader<S>) -> Size
     fails Dry | S.Failure {
+  claim if succeeds { is_possible(weights.values(), result) }
+
   if weights.certain is some(outcome) { return outcome }
 
   depth = pool.digits_to_draw(weights.width)
@@ -125,9 +160,13 @@ pub fn walk_on<S: Source>(
   start_depth: Depth,
   edit reader: Reader<S>,
 ) -> Size fails Dry | S.Failure {
+  claim if succeeds { is_possible(weights.values(), result) }
+
   hint.no_inline()
   var cell = start, outcome = weights.guess(start, start_depth)
   for depth in start_depth + 1..=kept_digits {
+    invariant starts_by(weights.boundaries, outcome, cell, depth - 1)
+
     cell = 2 * cell + reader.read_bits(1)
     outcome = outcome_at(weights.boundaries, outcome, cell, depth)
     if cell < weights.boundaries[outcome + 1].cells_below(depth) { return outcome }
@@ -143,13 +182,19 @@ pub fn walk_on<S: Source>(
 // fair bits, a draw gets here less than once in 2^62 for each boundary.
 fn walk_exactly<S: Source>(weights: [Nat], cell: u64, edit reader: Reader<S>) -> Size
     fails Dry | S.Failure {
+  claim if succeeds { is_possible(values_of(weights), result) }
+
   // Lengths are scaled so that a cell is always `total` long. `gap` is the distance from the start
   // of the cell to the end of the outcome's interval.
   total = sum_of(weights).to_integer()
   var outcome = 0, depth = kept_digits
   var gap = weights[0].shl(depth).to_integer().sub(total.mul_int(Int(cell)))
   loop {
+    invariant outcome < weights.size and (weights[outcome].value() != 0 or gap.value() <= 0)
+
     while gap.sign() <= 0 {
+      invariant outcome < weights.size and (weights[outcome].value() != 0 or gap.value() <= 0)
+
       outcome += 1
       gap = gap.add(weights[outcome].shl(depth).to_integer())
     }
@@ -163,9 +208,41 @@ fn walk_exactly<S: Source>(weights: [Nat], cell: u64, edit reader: Reader<S>) ->
 }
 
 fn sum_of(weights: [Nat]) -> Nat {
+  claim (result.value() == 0) == weights.all(weight => weight.value() == 0)
+
   var sum = Nat.zero()
   for weight in weights { sum = sum.add(weight) }
   sum
 }
 
 fn to_nat(weight: Int) -> Nat { Nat.from_u64(u64(weight)) }
+
+// The claims above are written in terms of these definitions.
+
+// The weights that the table was made from.
+pub spec fn Weights.values(self) -> [Int] { @exact.values() }
+
+spec fn Exact.values(self) -> [Int] {
+  match self {
+    :small(small) => small
+    :large(large) => values_of(large)
+  }
+}
+
+spec fn values_of(weights: [Nat]) -> [Int] { weights.map(weight => weight.value()) }
+
+spec fn is_possible(weights: [Int], outcome: Int) -> Bool {
+  0 <= outcome < weights.size and weights[outcome] != 0
+}
+
+spec fn zero_weights_are_empty(weights: [Int], boundaries: [Boundary]) -> Bool {
+  boundaries.size == weights.size + 1
+    and every at, weight in weights { weight != 0 or boundaries[at] == boundaries[at + 1] }
+}
+
+// Whether an outcome's interval starts no later than a cell does.
+spec fn starts_by(boundaries: [Boundary], outcome: Int, cell: Int, depth: Int) -> Bool {
+  0 <= outcome < boundaries.size
+    and 0 <= depth <= kept_digits
+    and boundaries[outcome].is_at_most(cell, depth)
+}
