@@ -1,0 +1,69 @@
+// Runs each kind of draw at a large size, in a built program. It panics if an answer is wrong.
+
+import big { Nat }
+import fairdraw { ByteSource, Sampler, Weights }
+import random
+
+fn confirm<E>(what: Str, holds: fn() -> Bool fails E) fails E {
+  start = Clock.monotonic()
+  if not holds() { panic("wrong: {what}") }
+  Console.print("{what}: {Clock.monotonic() - start}")
+}
+
+fn nat(n: Int) -> Nat { Nat.from_u64(u64(n)) }
+
+// Ten million draws are enough to reach the pool's full reserve.
+fn dice_are_even_and_cheap() -> Bool {
+  var sampler = Sampler.new(random.new(1)), pairs = [0; 36]
+  for _ in 0..5_400_000 { pairs[6 * sampler.below(6) + sampler.below(6)] += 1 }
+
+  // With 35 degrees of freedom, fair dice pass 75 once in 10,000 seeds.
+  chi_squared = F64(pairs.sum(count => (count - 150_000).pow(2))) / 150_000.0
+  chi_squared < 75.0 and F64(sampler.bits_used()) < 10_800_000.0 * F64(6).log2() + 150.0
+}
+
+fn huge_limit_takes_its_own_length() -> Bool {
+  limit = nat(3).shl(100_000_000)
+  var sampler = Sampler.new(random.new(2))
+  drawn = sampler.below_big(limit)
+  drawn.compare(limit) < 0 and drawn.bit_length() > 99_999_950 and sampler.bits_used() < 100_000_050
+}
+
+fn huge_odds_take_a_few_bits() -> Bool {
+  var sampler = Sampler.new(ByteSource.new([0b0100_0000]))
+  numerator = nat(1).shl(100_000_000)
+  sampler.chance_big(numerator, numerator.mul(nat(3)).add(nat(1))) and sampler.bits_used() == 4
+}
+
+fn million_weights_keep_their_shares() -> Bool {
+  unit = nat(3).pow(600)
+  weights = Weights.from_big(List.filled_by(1_000_000, at => unit.mul(nat(at % 4))))
+  var sampler = Sampler.new(random.new(3)), counts = [0; 4]
+  for _ in 0..600_000 { counts[sampler.choose(weights) % 4] += 1 }
+
+  // That's four standard deviations or more.
+  counts[0] == 0 and every kind in 1..4 { (counts[kind] - 100_000 * kind).abs() < 1600 }
+}
+
+// Only a stream of 100,000 ones leads to the last weight.
+fn tiny_weight_beside_a_huge_one_is_reached() -> Bool {
+  huge = nat(1).shl(100_000).checked_sub(nat(10_000)) else panic("it's larger")
+  weights = Weights.from_big([huge] + List.filled(10_000, nat(1)))
+  var sampler = Sampler.new(ByteSource.new(List.filled(12_500, u8(0xff))))
+  sampler.choose(weights) == 10_000 and sampler.bits_used() == 100_000
+}
+
+fn endless_tie_runs_dry() -> Bool {
+  var sampler = Sampler.new(ByteSource.new(List.filled(1_000_000, u8(0x55))))
+  _ = sampler.chance(1, 3) catch _ { return sampler.bits_used() == 8_000_000 }
+  false
+}
+
+fn main() {
+  confirm("ten million dice", dice_are_even_and_cheap)
+  confirm("a limit of 100 million bits", huge_limit_takes_its_own_length)
+  confirm("odds of 100 million bits", huge_odds_take_a_few_bits)
+  confirm("a million weights of 950 bits", million_weights_keep_their_shares)
+  confirm("a weight of one in 2^100000", tiny_weight_beside_a_huge_one_is_reached)
+  confirm("a megabyte that follows the digits of 1/3", endless_tie_runs_dry)
+}
