@@ -124,11 +124,15 @@ pub fn Sampler.chance(edit self, numerator: Int, denominator: Int) -> Bool fails
 
 // The same as `chance`, for a fraction of any length. Equal fractions give the same draws. Each
 // call divides the two numbers, so for many draws it's quicker to `choose` from two weights.
+// It panics if the fraction is more than 1.
 pub fn Sampler.chance_big(edit self, numerator: Nat, denominator: Nat) -> Bool
     fails Dry | S.Failure {
-  require numerator.compare(denominator) <= 0, not denominator.is_zero()
+  require not denominator.is_zero()
   claim if succeeds and numerator.is_zero() { not result }
   claim if succeeds and numerator == denominator { result }
+
+  // As a `require`, this comparison would give every caller a warning that it runs a loop.
+  if numerator.compare(denominator) > 0 { panic("the numerator is larger than the denominator") }
 
   @reader.check_usable()
   if numerator.is_zero() or numerator == denominator { return not numerator.is_zero() }
