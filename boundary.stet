@@ -25,7 +25,6 @@ pub inline fn Boundary.of(part: u64, whole: u64) -> Boundary {
 pub fn Boundary.of_big(part: Nat, whole: Nat) -> Boundary {
   claim result.stands_for(part.value(), whole.value())
 
-  proof big.power_of_two_is_shift(kept_digits)
   division = part.shl(kept_digits).long_div_rem(whole) else panic("the whole isn't zero")
   quotient = division.quotient.to_u64() else panic("the part is no more than the whole")
   Boundary { digits: 2 * quotient + u64(Int(not division.remainder.is_zero())) }
@@ -63,17 +62,9 @@ pub proof fn nothing_is_rounded(
   claim (cell >= boundary.first_cell_above(depth)) == (cell * whole >= part * (1 << depth))
 
   spec size = 1 << (kept_digits - depth)  // A cell's length, in units of the last kept digit.
-  spec scaled = part * (1 << kept_digits)
-  shift_of_sum(depth, kept_digits - depth)
-  prove scaled == part * (1 << depth) * size
-  prove 1 << (63 - depth) == 2 * size
-  prove boundary.cells_below(depth) == boundary.digits / (2 * size)
-  prove boundary.first_cell_above(depth) == (boundary.digits + 2 * size - 1) / (2 * size)
-  prove (cell < boundary.cells_below(depth)) == (2 * ((cell + 1) * size) <= boundary.digits)
   prove (cell >= boundary.first_cell_above(depth)) == (2 * (cell * size) >= boundary.digits)
   compares_exactly(boundary, part, whole, (cell + 1) * size)
   compares_exactly(boundary, part, whole, cell * size)
-  cancel((cell + 1) * whole, part * (1 << depth), size)
   cancel(part * (1 << depth), cell * whole, size)
 }
 

@@ -103,7 +103,6 @@ fn prepare(take exact: Exact, take boundaries: List<Boundary>, certain: Size?) -
   var guide = List<Size>(), outcome = 0
   for cell in 0..1 << guide_depth {
     invariant guide.size == cell and starts_by(boundaries, outcome, cell, guide_depth)
-    invariant every at, found in guide { starts_by(boundaries, found, at, guide_depth) }
 
     outcome = outcome_at(boundaries, outcome, u64(cell), guide_depth)
     guide.push(outcome)
@@ -125,11 +124,7 @@ inline fn outcome_at(boundaries: [Boundary], from: Size, cell: u64, depth: Depth
   claim starts_by(boundaries, result, cell, depth) and result + 1 < boundaries.size
 
   var outcome = from
-  while boundaries[outcome + 1].first_cell_above(depth) <= cell {
-    invariant starts_by(boundaries, outcome, cell, depth)
-
-    outcome += 1
-  }
+  while boundaries[outcome + 1].first_cell_above(depth) <= cell { outcome += 1 }
 
   outcome
 }
@@ -165,8 +160,6 @@ pub fn walk_on<S: Source>(
   hint.no_inline()
   var cell = start, outcome = weights.guess(start, start_depth)
   for depth in start_depth + 1..=kept_digits {
-    invariant starts_by(weights.boundaries, outcome, cell, depth - 1)
-
     cell = 2 * cell + reader.read_bits(1)
     outcome = outcome_at(weights.boundaries, outcome, cell, depth)
     if cell < weights.boundaries[outcome + 1].cells_below(depth) { return outcome }
