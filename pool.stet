@@ -5,7 +5,6 @@
 // two into one. The idea is from Draper and Saad, "Efficient Online Random Sampling via Randomness
 // Recycling".
 
-import hint
 import ./reader { Reader }
 import ./source { Dry, Source }
 
@@ -94,7 +93,6 @@ pub inline fn Pool.put_back(edit self, value: u64, range: u64) {
 fn Pool.fill<S: Source>(edit self, width: Int, edit reader: Reader<S>) fails Dry | S.Failure {
   require 0 <= width <= 63, @range >> width == 0
 
-  hint.no_inline()
   count = width + 1 - @range.bit_width()
   bits = reader.read_bits(count)
   (@value, @range) = ((@value << count) | bits, @range << count)

@@ -2,7 +2,6 @@
 // explains intervals and cells.
 
 import big { Nat }
-import hint
 import ./boundary { Boundary, Depth, kept_digits }
 import ./pool { Pool }
 import ./reader { Reader }
@@ -157,7 +156,6 @@ pub fn walk_on<S: Source>(
 ) -> Size fails Dry | S.Failure {
   claim if succeeds { is_possible(weights.values(), result) }
 
-  hint.no_inline()
   var cell = start, outcome = weights.guess(start, start_depth)
   for depth in start_depth + 1..=kept_digits {
     cell = 2 * cell + reader.read_bits(1)
