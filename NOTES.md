@@ -11,3 +11,11 @@
 4. If my source runs dry I get an error, and never an answer that's made from padding or from reused bits.
 5. My bits aren't wasted: a lone draw reads few, and a long run reads hardly more than its outcomes' information.
 6. Every double in [0, 1) can come up, down to the tiniest.
+
+## Other rules
+- A source is asked for a chunk only when a draw needs another bit, and never again once it has ended or failed.
+- A draw with only one possible outcome takes no bits, though it still fails once the sampler has.
+- `bits`, `float` and a limit that's a power of two take their bits straight from the source. They leave nothing over, and don't use what other draws have saved.
+- Other draws fail if the source can't fill the reserve, even when the bits that are left could have given an answer. Otherwise a draw would depend on where the source ends.
+- Equal odds give the same draws in every form: `chance(a, b)`, `chance_big` of any equal fraction, and index 0 of the weights a and b - a. So do `below` and `below_big`, and weights that are all scaled alike. Adding a zero weight to a table may change its draws, but not their probabilities.
+- A source that isn't fair can keep a draw reading for as long as it lasts, as endless ones do to `below(3)`. There's no cutoff, since any answer then would be biased.
