@@ -34,7 +34,7 @@ A source is a `ByteSource`, a seeded `random.new(seed)`, or any type of yours th
 If the source ends before a draw is settled, the draw fails with `Dry`. A failure of the source's own is passed on. After either, every draw from that sampler fails with `Dry`. Some outcomes need more bits than others, so trying a cut-off event, choice or float again would favor the quick ones, and so would dropping it and keeping the rest. Give the sampler enough bits for all of your draws, and have a source wait if its bits are only late.
 
 ## Bits and speed
-A sampler's first draw reads no more than it needs: 2 bits on average for an event, however long its odds are. Later draws also keep a reserve, which grows slowly to at most 63 bits. In all, 100,000 draws use under 150 bits more than their outcomes' information.
+A sampler's first event or choice stops at the first bit that settles it, so an event takes 2 bits on average at most, however long its odds are. Later draws also keep a reserve, which grows slowly to at most 63 bits. In all, 100,000 draws use under 150 bits more than their outcomes' information.
 
 These times include a seeded generator, on a 2.1 GHz Xeon. `stet build bench/main.stet -o tmp/bench && tmp/bench` measures yours.
 
@@ -54,7 +54,7 @@ These times include a seeded generator, on a 2.1 GHz Xeon. `stet build bench/mai
 - Weights are refused exactly when one is negative or all are zero.
 - The 62 digits that are kept of a fraction compare with any string of up to 62 bits just as the exact fraction would. That a draw uses the right fractions is only tested.
 
-These cover the calls that return an answer, and are checked for the sources that this project uses. Overflow and indexes are checked at run time wherever they aren't proved.
+These cover the calls that return an answer, for a source that gives any chunks at all and may end or fail at any point (proved.stet). That a draw does answer is only tested. Overflow and indexes are checked at run time wherever they aren't proved.
 
 ## What's only tested
 - **Exact probabilities.** Small draws, alone and in sequence, are run on every string of bits to a depth of 26 to 60, and no outcome may exceed its share. Large numbers and long runs are compared with a plain version (tests/plain.tests). Floats are compared with their digits at every exponent.
