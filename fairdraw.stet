@@ -28,6 +28,11 @@ const subnormal_zeros = 1022
 // A draw fails with Dry if the source ends before the answer is settled, and passes on any failure
 // of the source's own. After either, every draw fails with Dry.
 pub unique type Sampler<S: Source> { reader: Reader<S>, pool: Pool }
+  // A draw fails just when the source has let the sampler down, and from then on every draw does.
+  claim every pub method { fails == @reader.has_failed }
+  claim every pub method {
+    if old @reader.has_failed { fails Dry }
+  }
 
 // Makes a sampler. It reads nothing until a draw needs a bit.
 pub fn Sampler.new(take source: S) -> Sampler<S> {
@@ -86,6 +91,9 @@ pub fn Sampler.below_big(edit self, limit: Nat) -> Nat fails Dry | S.Failure {
 
 // Returns the number whose binary digits are those of `high`, and then the next `count` bits.
 fn Sampler.append_bits(edit self, high: u64, count: Size) -> Nat fails Dry | S.Failure {
+  proved require not @reader.has_failed
+  claim fails == @reader.has_failed
+
   whole = count / 64
   partial = count % 64
   var limbs = List.filled(whole + 2, u64(0))
@@ -98,6 +106,8 @@ fn Sampler.append_bits(edit self, high: u64, count: Size) -> Nat fails Dry | S.F
 
 inline fn Sampler.below_narrow(edit self, limit: u64) -> u64 fails Dry | S.Failure {
   require 1 <= limit <= 1 << max_width
+  proved require not @reader.has_failed
+  claim fails == @reader.has_failed
 
   // A power of two leaves nothing over, so it has no need of the pool or its reserve.
   if limit.is_power_of_two() { return @reader.read_bits(limit.trailing_zeros()) }

@@ -16,6 +16,9 @@ pub inline fn decide<S: Source>(
   edit reader: Reader<S>,
   fraction: fn() -> (Nat, Nat),
 ) -> Bool fails Dry | S.Failure {
+  proved require not reader.has_failed
+  claim fails == reader.has_failed
+
   depth = pool.digits_to_draw(1)
   cell = pool.draw_digits(depth, edit reader)
   below = boundary.cells_below(depth)

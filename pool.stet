@@ -34,6 +34,8 @@ inline fn Pool.reserve(self) -> Reserve { @draws.bit_width() }
 pub inline fn Pool.draw_below<S: Source>(edit self, limit: u64, edit reader: Reader<S>) -> u64
     fails Dry | S.Failure {
   require 1 <= limit <= 1 << max_width
+  proved require not reader.has_failed
+  claim fails == reader.has_failed
   claim if succeeds { result < limit }
 
   @draw((limit - 1).bit_width(), edit reader, number => (number / limit, number % limit))
@@ -49,6 +51,8 @@ pub inline fn Pool.digits_to_draw(self, width: Size) -> Width {
 // The same as `draw_below` for a limit of 2^count, but with no division.
 pub inline fn Pool.draw_digits<S: Source>(edit self, count: Width, edit reader: Reader<S>) -> u64
     fails Dry | S.Failure {
+  proved require not reader.has_failed
+  claim fails == reader.has_failed
   claim if succeeds { result < 1 << count }
 
   mask = (u64(1) << count) - 1
@@ -92,6 +96,8 @@ pub inline fn Pool.put_back(edit self, value: u64, range: u64) {
 // Appends as few bits as it takes to make the range at least 2^width.
 fn Pool.fill<S: Source>(edit self, width: Int, edit reader: Reader<S>) fails Dry | S.Failure {
   require 0 <= width <= 63, @range >> width == 0
+  proved require not reader.has_failed
+  claim fails == reader.has_failed
 
   count = width + 1 - @range.bit_width()
   bits = reader.read_bits(count)

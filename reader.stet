@@ -12,7 +12,7 @@ pub type Reader<S: Source> {
   buffer: u64 = 0,
   buffered: BitCount = 0,
   fetched: Int = 0,
-  has_failed: Bool = false,
+  pub readonly has_failed: Bool = false,
 }
 
 pub fn Reader.new(take source: S) -> Reader<S> { Reader { source } }
@@ -27,6 +27,8 @@ pub inline fn Reader.check_usable(self) fails Dry {
 
 // Returns the next `count` bits, with the first of them highest.
 pub inline fn Reader.read_bits(edit self, count: BitCount) -> u64 fails Dry | S.Failure {
+  proved require not @has_failed
+  claim fails == @has_failed
   claim if succeeds { result < 1 << count }
 
   if count <= @buffered { return @read_buffered(count) }
@@ -46,6 +48,9 @@ pub inline fn Reader.read_bits(edit self, count: BitCount) -> u64 fails Dry | S.
 // Reads up to and including the next one bit, and returns how many zeros came before it. If `limit`
 // zeros come first, it stops after those.
 pub inline fn Reader.count_zeros(edit self, limit: Size) -> Size fails Dry | S.Failure {
+  proved require not @has_failed
+  claim fails == @has_failed
+
   var zeros: Size = 0
   loop {
     run = min(@buffer.leading_zeros(), @buffered)
@@ -85,6 +90,8 @@ inline fn Reader.read_buffered(edit self, count: BitCount) -> u64 {
 
 inline fn Reader.fetch(edit self) fails Dry | S.Failure {
   require @buffered == 0
+  proved require not @has_failed
+  claim fails == @has_failed
 
   @has_failed = true  // This stays set if the source ends or fails.
   chunk = @source.next_chunk() else fail Dry {}

@@ -131,6 +131,8 @@ inline fn outcome_at(boundaries: [Boundary], from: Size, cell: u64, depth: Depth
 // Picks an outcome. Nearly always, one helping of digits from the pool settles it.
 pub inline fn pick<S: Source>(weights: Weights, edit pool: Pool, edit reader: Reader<S>) -> Size
     fails Dry | S.Failure {
+  proved require not reader.has_failed
+  claim fails == reader.has_failed
   claim if succeeds { is_possible(weights.values(), result) }
 
   if weights.certain is some(outcome) { return outcome }
@@ -154,6 +156,8 @@ pub fn walk_on<S: Source>(
   start_depth: Depth,
   edit reader: Reader<S>,
 ) -> Size fails Dry | S.Failure {
+  proved require not reader.has_failed
+  claim fails == reader.has_failed
   claim if succeeds { is_possible(weights.values(), result) }
 
   var cell = start, outcome = weights.guess(start, start_depth)
@@ -173,6 +177,8 @@ pub fn walk_on<S: Source>(
 // fair bits, a draw gets here less than once in 2^62 for each boundary.
 fn walk_exactly<S: Source>(weights: [Nat], cell: u64, edit reader: Reader<S>) -> Size
     fails Dry | S.Failure {
+  proved require not reader.has_failed
+  claim fails == reader.has_failed
   claim if succeeds { is_possible(values_of(weights), result) }
 
   // Lengths are scaled so that a cell is always `total` long. `gap` is the distance from the start

@@ -1,4 +1,5 @@
-import fairdraw { ByteSource, Chunk, Dry, Sampler, Source }
+import big { Nat }
+import fairdraw { ByteSource, Chunk, Dry, Sampler, Source, Weights }
 import random
 import ./script { ChunkSize, bits_of, bits_of_words, playing }
 
@@ -41,21 +42,76 @@ test "a seeded generator is a source" {
 
 data Unplugged {}
 
-// Gives one byte of ones, fails once, and then works again.
-type Flaky { calls: Int = 0 }
+type Outage = ends | breaks
+
+// Gives one byte of ones, ends or fails once, and then works again.
+type Flaky { outage: Outage, calls: Int = 0 }
 
 Flaky is Source {
   fn next_chunk(edit self) -> Chunk? fails Unplugged {
     @calls += 1
-    if @calls == 2 { fail Unplugged {} }
-    Chunk { bits: 0xff, count: 8 }
+    if @calls == 1 { return Chunk { bits: 0xff, count: 8 } }
+    if @calls > 2 { return Chunk { bits: 0x0123_4567_89ab_cdef, count: 64 } }
+    if @outage == :breaks { fail Unplugged {} }
+    none
   }
 }
 
 test "a source isn't asked until a bit is needed, and its own failure ends the sampler" {
-  var sampler = Sampler.new(Flaky {})
+  var sampler = Sampler.new(Flaky { outage: :breaks })
   expect sampler.bits(8) == 0xff
   expect sampler.bits(0) == 0
   expect sampler.bits(1) fails Unplugged {}
   expect sampler.bits(1) fails Dry {}
+}
+
+// One draw for each way into the sampler. Those up to `float` need more than a byte of ones.
+type Route =
+  | bits
+  | narrow
+  | power_of_two
+  | wide
+  | small_nat
+  | huge_nat
+  | event
+  | big_event
+  | choice
+  | float
+  | no_bits
+  | only_integer
+  | sure_event
+  | impossible_big_event
+  | sure_choice
+
+fn draw(edit sampler: Sampler<Flaky>, route: Route) {
+  match route {
+    :bits => _ = sampler.bits(9)
+    :narrow => _ = sampler.below(3)
+    :power_of_two => _ = sampler.below(512)
+    :wide => _ = sampler.below(Int.max_value())
+    :small_nat => _ = sampler.below_big(Nat.from_u64(3))
+    :huge_nat => _ = sampler.below_big(Nat.from_u64(10).pow(30))
+    :event => _ = sampler.chance(999, 1000)
+    :big_event => _ = sampler.chance_big(Nat.from_u64(999), Nat.from_u64(1000))
+    :choice => _ = sampler.choose(Weights.new([999, 1]))
+    :float => _ = sampler.float()
+    :no_bits => _ = sampler.bits(0)
+    :only_integer => _ = sampler.below(1)
+    :sure_event => _ = sampler.chance(1, 1)
+    :impossible_big_event => _ = sampler.chance_big(Nat.zero(), Nat.from_u64(1))
+    :sure_choice => _ = sampler.choose(Weights.new([0, 1]))
+  }
+}
+
+test "after any draw is cut off, every draw fails, though the source works again" {
+  outage = each(Outage.all)
+  cut_off = each(Route.all[..=Int(Route.float)])
+  var sampler = Sampler.new(Flaky { outage })
+  match outage {
+    :ends => expect draw(edit sampler, cut_off) fails Dry {}
+    :breaks => expect draw(edit sampler, cut_off) fails Unplugged {}
+  }
+
+  for later in Route.all { expect draw(edit sampler, later) fails Dry {} }
+  expect sampler.bits_used() == 8
 }
