@@ -138,6 +138,7 @@ pub fn Sampler.chance(edit self, numerator: Int, denominator: Int) -> Bool fails
 pub fn Sampler.chance_big(edit self, numerator: Nat, denominator: Nat) -> Bool
     fails Dry | S.Failure {
   require not denominator.is_zero()
+  claim numerator.value() <= denominator.value()  // No other call comes back.
   claim if succeeds and numerator.is_zero() { not result }
   claim if succeeds and numerator == denominator { result }
 

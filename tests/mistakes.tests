@@ -1,0 +1,48 @@
+// A draw whose arguments give no probabilities has no right answer, so it has to panic.
+
+import big { Nat }
+import fairdraw { Dry, Sampler }
+import random { Rng }
+import sim
+import tasks
+import ./plain { nat }
+
+fn panics(draw: concurrent fn(edit Sampler<Rng>) fails Dry) -> Bool {
+  sim.allow_panics(1)
+  tasks.isolated(() => {
+    var sampler = Sampler.new(random.new(1))
+    draw(edit sampler)
+  }) catch tasks.StopReport(_) {
+    return true
+  }
+
+  false
+}
+
+test "odds that aren't from 0 to 1 panic" {
+  (numerator, denominator) = each((4, 3), (-1, 3), (0, 0), (1, 0), (-1, -1))
+  expect panics((edit sampler) => _ = sampler.chance(numerator, denominator))
+}
+
+test "big odds panic if they're above 1 by any amount, and not if they're 1" {
+  denominator = each(nat(1), nat(3), nat(1).shl(64), nat(10).pow(100))
+  numerator = denominator.add(each(nat(1), nat(1).shl(400)))
+  expect panics((edit sampler) => _ = sampler.chance_big(numerator, denominator))
+  expect not panics((edit sampler) => _ = sampler.chance_big(denominator, denominator))
+}
+
+test "big odds with a denominator of 0 panic" {
+  numerator = nat(each(0, 1))
+  expect panics((edit sampler) => _ = sampler.chance_big(numerator, Nat.zero()))
+}
+
+test "a limit below 1 panics" {
+  limit = each(0, -1, Int.min_value())
+  expect panics((edit sampler) => _ = sampler.below(limit))
+  expect panics((edit sampler) => _ = sampler.below_big(Nat.zero()))
+}
+
+test "a count of bits that isn't from 0 to 64 panics" {
+  count = each(-1, 65)
+  expect panics((edit sampler) => _ = sampler.bits(count))
+}
