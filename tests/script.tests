@@ -6,6 +6,10 @@ pub type ChunkSize = Int where 1 <= it <= 64
 
 pub type Script { bits: List<Bool>, chunk_size: ChunkSize, position: Size = 0 }
 
+pub fn Script.new(bits: [Bool], chunk_size: ChunkSize = 64) -> Script {
+  Script { bits: copy bits, chunk_size }
+}
+
 pub Script is Source {
   fn next_chunk(edit self) -> Chunk? {
     next = @bits[@position..].first_items(@chunk_size)
@@ -20,7 +24,7 @@ pub Script is Source {
 }
 
 pub fn playing(bits: [Bool], chunk_size: ChunkSize = 64) -> Sampler<Script> {
-  Sampler.new(Script { bits: copy bits, chunk_size })
+  Sampler.new(Script.new(bits, chunk_size))
 }
 
 // Reads bits that are written like "0110".
