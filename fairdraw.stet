@@ -8,6 +8,7 @@ import ./odds { decide }
 import ./pool { Pool, max_width }
 import ./reader { Reader }
 import ./source
+import ./stream { number_at }
 import ./weights { pick }
 
 pub trait Source = source.Source
@@ -45,7 +46,18 @@ pub fn Sampler.bits_used(self) -> Int { @reader.bits_used() }
 
 // Returns the source's next `count` bits as a number, with the first of them highest.
 pub fn Sampler.bits(edit self, count: Int) -> u64 fails Dry | S.Failure {
+  spec start = (old self).bits_used()
+
   require 0 <= count <= 64
+  claim if succeeds {
+    @bits_used() == start + count and identical(@pool, old @pool)
+  }
+
+  claim every stream: List<Bool> {
+    if @has_read(stream, since: old self) {
+      if succeeds { result == number_at(stream, start, count) } else { stream.size < start + count }
+    }
+  }
 
   @reader.check_usable()
   @reader.read_bits(count)
@@ -177,4 +189,9 @@ pub fn Sampler.float(edit self) -> F64 fails Dry | S.Failure {
   // The stream is the real number's binary digits, so its leading zeros give the exponent.
   exponent = u64(subnormal_zeros - @reader.count_zeros(subnormal_zeros))
   F64.from_bits((exponent << fraction_bits) | @reader.read_bits(fraction_bits))
+}
+
+// Whether a draw began with a working sampler, and `stream` could be all of its source's bits.
+spec fn Sampler.has_read(self, stream: [Bool], since: Sampler<S>) -> Bool {
+  not since.reader.has_failed and @reader.is_reading(stream)
 }
