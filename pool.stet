@@ -5,8 +5,11 @@
 // two into one. The idea is from Draper and Saad, "Efficient Online Random Sampling via Randomness
 // Recycling".
 
+import big { bit_size }
+import ./model { Drawn, State, bits_to_add, from_pool, tries }
 import ./reader { Reader }
 import ./source { Dry, Source }
+import ./stream { appends_digits, number_at, width_is_size }
 
 const max_reserve = 24
 
@@ -25,6 +28,14 @@ pub type Pool { value: u64 = 0, range: u64 = 1, draws: DrawCount = 0 }
 
 pub fn Pool.new() -> Pool { Pool {} }
 
+// The model's view of a pool and the reader that feeds it.
+pub spec fn Pool.state<S: Source>(self, reader: Reader<S>) -> State {
+  State { at: reader.bits_used(), value: @value, range: @range, draws: @draws }
+}
+
+// Whether a number below `range` can be put back.
+pub spec fn Pool.has_room(self, range: Int) -> Bool { @range * range <= u64.max_value() }
+
 // Returns how many bits the next draw keeps in the pool beyond those that it needs. Each one halves
 // the chance that the draw has to start again, which is when randomness is lost. But they're read
 // before they're needed, so there are none at first, and one more each time the draws double.
@@ -37,8 +48,21 @@ pub inline fn Pool.draw_below<S: Source>(edit self, limit: u64, edit reader: Rea
   proved require not reader.has_failed
   claim fails == reader.has_failed
   claim if succeeds { result < limit }
+  claim every stream: List<Bool> {
+    if reader.is_reading(stream) {
+      (old reader).is_reading(stream)
+        and from_pool(stream, (old self).state(old reader), limit)
+          == if succeeds { Drawn { answer: result, after: @state(reader) } } else { none }
+    }
+  }
 
-  @draw((limit - 1).bit_width(), edit reader, number => (number / limit, number % limit))
+  proof width_is_size(limit - 1)
+  @draw(
+    (limit - 1).bit_width(),
+    proof_only(limit),
+    edit reader,
+    number => (number / limit, number % limit),
+  )
 }
 
 // Returns how many digits the next draw should take at once, to pick among 2^width outcomes. With
@@ -53,28 +77,81 @@ pub inline fn Pool.draw_digits<S: Source>(edit self, count: Width, edit reader: 
     fails Dry | S.Failure {
   proved require not reader.has_failed
   claim fails == reader.has_failed
-  claim if succeeds { result < 1 << count }
+  claim if succeeds { result < 1 << count and @has_room(1 << count) }
+  claim every stream: List<Bool> {
+    if reader.is_reading(stream) {
+      (old reader).is_reading(stream)
+        and from_pool(stream, (old self).state(old reader), 1 << count)
+          == if succeeds { Drawn { answer: result, after: @state(reader) } } else { none }
+    }
+  }
 
   mask = (u64(1) << count) - 1
-  @draw(count, edit reader, number => (number >> count, number & mask))
+  proof width_is_size(mask)
+  @draw(count, proof_only(mask + 1), edit reader, number => (number >> count, number & mask))
 }
 
 // `divide` gives a number's quotient and remainder by the limit, which is at most 2^width.
 inline fn Pool.draw<S: Source>(
   edit self,
   width: Width,
+  limit: ProofOnly<u64>,
   edit reader: Reader<S>,
   divide: fn(u64) -> (u64, u64),
 ) -> u64 fails Dry | S.Failure {
+  spec before = (old self).state(old reader)
+
+  proved require 1 <= limit <= 1 << max_width, width == bit_size(limit - 1)
+  proved require every number: u64 { divide(number) == (number / limit, number % limit) }
+  proved require not reader.has_failed
+  claim fails == reader.has_failed
+  claim if succeeds { result < limit and @has_room(limit) }
+  claim every stream: List<Bool> {
+    if reader.is_reading(stream) {
+      (old reader).is_reading(stream)
+        and from_pool(stream, before, limit)
+          == if succeeds { Drawn { answer: result, after: @state(reader) } } else { none }
+    }
+  }
+
+  proof width_is_size(u64(@draws))
   reserve = @reserve()
   @draws = min(@draws + 1, max_draws)
   loop {
+    invariant not reader.has_failed
+    invariant every stream: List<Bool> {
+      if reader.is_reading(stream) {
+        (old reader).is_reading(stream)
+          and from_pool(stream, before, limit) == tries(stream, @state(reader), limit, reserve)
+      }
+    }
+
+    spec start = @state(reader)
+    spec added = bits_to_add(@range, limit, reserve)
+    proof width_is_size(@range)
+    prove added
+      == if @range >> (width + reserve) == 0 {
+        min(width + 2 * reserve, 63) + 1 - @range.bit_width()
+      } else {
+        0
+      }
+
     // A draw that runs short reads a second reserve, so that the next few needn't read at all.
     if @range >> (width + reserve) == 0 { @fill(min(width + 2 * reserve, 63), edit reader) }
 
     // The range is some whole runs, each as long as the limit, and then a partial run.
     (runs, partial) = divide(@range)
     (run, place) = divide(@value)
+    prove runs == @range / limit and partial == @range % limit
+    prove run == @value / limit and place == @value % limit
+    prove runs * limit <= @range
+    prove reader.bits_used() == start.at + added and @range == start.range * (1 << added)
+    prove every stream: List<Bool> {
+      if reader.is_reading(stream) {
+        @value == start.value * (1 << added) + number_at(stream, start.at, added)
+      }
+    }
+
     if run < runs {
       (@value, @range) = (run, runs)
       return place
@@ -86,20 +163,42 @@ inline fn Pool.draw<S: Source>(
 }
 
 // Adds the part of a draw that its answer didn't reveal, which has to be uniform below `range`.
-// There's room, so long as that's no more than the draw took out.
 pub inline fn Pool.put_back(edit self, value: u64, range: u64) {
   require value < range
+  proved require @has_room(range)
+  claim never panics
+  claim @value == old @value * range + value and @range == old @range * range
+  claim @draws == old @draws
 
   (@value, @range) = (@value * range + value, @range * range)
 }
 
 // Appends as few bits as it takes to make the range at least 2^width.
 fn Pool.fill<S: Source>(edit self, width: Int, edit reader: Reader<S>) fails Dry | S.Failure {
+  spec start = (old reader).bits_used()
+  spec added = width + 1 - (old @range).bit_width()
+
   require 0 <= width <= 63, @range >> width == 0
   proved require not reader.has_failed
   claim fails == reader.has_failed
+  claim @draws == old @draws
+  claim if succeeds {
+    reader.bits_used() == start + added and @range == old @range * (1 << added)
+  }
+
+  claim every stream: List<Bool> {
+    if reader.is_reading(stream) {
+      (old reader).is_reading(stream)
+        and if succeeds {
+          @value == old @value * (1 << added) + number_at(stream, start, added)
+        } else {
+          stream.size < start + added
+        }
+    }
+  }
 
   count = width + 1 - @range.bit_width()
   bits = reader.read_bits(count)
+  proof appends_digits(@value, @range.bit_width(), bits, count)
   (@value, @range) = ((@value << count) | bits, @range << count)
 }

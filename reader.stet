@@ -2,7 +2,9 @@
 // cut them into chunks.
 
 import ./source { Dry, Source }
-import ./stream { digits_of, digits_read_back, later_bits_are_ignored, number_at, number_splits }
+import ./stream {
+  appends_digits, digits_of, digits_read_back, later_bits_are_ignored, number_at, number_splits,
+}
 
 pub type BitCount = Int where 0 <= it <= 64
 
@@ -122,7 +124,7 @@ inline fn Reader.append_buffered(edit self, bits: u64, width: BitCount, count: B
   }
 
   low = @read_buffered(count)
-  proof joins_words(bits, width, low, count)
+  proof if count < 64 { appends_digits(bits, width, low, count) }
   shift_left(bits, count) | low
 }
 
@@ -185,12 +187,6 @@ inline fn shift_left(word: u64, count: BitCount) -> u64 {
 
 inline fn shift_right(word: u64, count: BitCount) -> u64 {
   if count == 64 { 0 } else { word >> count }
-}
-
-proof fn joins_words(high: u64, width: BitCount, low: u64, count: BitCount) {
-  require width + count <= 64, high < 1 << width, low < 1 << count
-  claim shift_left(high, count) | low == high * (1 << count) + low
-  claim shift_left(high, count) | low < 1 << (width + count)
 }
 
 proof fn splits_word(word: u64, high: Int, count: BitCount, low: Int, rest: BitCount) {

@@ -48,3 +48,16 @@ pub proof fn digits_read_back(before: [Bool], number: Int, count: Int) {
     big.division_by_product(number, 2, 1 << (count - 1))
   }
 }
+
+pub proof fn width_is_size(word: u64) {
+  claim word.bit_width() == big.bit_size(word)
+
+  if word > 0 { width_is_size(word / 2) }
+}
+
+// Joining two words' digits with a shift and an `or` is arithmetic, if there's room for them all.
+pub proof fn appends_digits(high: u64, width: Int, low: u64, count: Int) {
+  require 0 <= width, 0 <= count < 64, width + count <= 64, high < 1 << width, low < 1 << count
+  claim (high <<% count) | low == high * (1 << count) + low
+  claim high <<% count == high << count and (high <<% count) | low < 1 << (width + count)
+}
