@@ -2,13 +2,16 @@
 
 pub module
 
-import big { Nat }
+import big { Nat, limbs_value }
 import ./boundary { Boundary }
+import ./model { Drawn, State, high_limit, integer, narrow_integer, raw_bits, wide_integer }
 import ./odds { decide }
 import ./pool { Pool, max_width }
 import ./reader { Reader }
 import ./source
-import ./stream { number_at }
+import ./stream {
+  appends_digits, followed_by, follows_in_two, number_at, power_is_shift, width_is_size,
+}
 import ./weights { pick }
 
 pub trait Source = source.Source
@@ -37,6 +40,9 @@ pub unique type Sampler<S: Source> { reader: Reader<S>, pool: Pool }
 
 // Makes a sampler. It reads nothing until a draw needs a bit.
 pub fn Sampler.new(take source: S) -> Sampler<S> {
+  claim result.state() == State { at: 0, value: 0, range: 1, draws: 0 }
+  claim every stream: List<Bool> { result.reader.is_reading(stream) }
+
   Sampler { reader: Reader.new(source), pool: Pool.new() }
 }
 
@@ -67,6 +73,11 @@ pub fn Sampler.bits(edit self, count: Int) -> u64 fails Dry | S.Failure {
 pub fn Sampler.below(edit self, limit: Int) -> Int fails Dry | S.Failure {
   require limit >= 1
   claim if succeeds { 0 <= result < limit }
+  claim every stream: List<Bool> {
+    if @has_read(stream, since: old self) {
+      integer(stream, (old self).state(), limit) == if succeeds { @drew(result) } else { none }
+    }
+  }
 
   @reader.check_usable()
   if limit <= 1 << max_width { return Int(@below_narrow(u64(limit))) }
@@ -74,9 +85,22 @@ pub fn Sampler.below(edit self, limit: Int) -> Int fails Dry | S.Failure {
   // Only the leading bits go through the pool. That overshoots less than once in 2^38 tries.
   largest = u64(limit - 1)
   low_width = largest.bit_width() - max_width
+  proof width_is_size(largest)
+  prove low_width == model.low_width(limit) and (largest >> low_width) + 1 == high_limit(limit)
   loop {
+    invariant not @reader.has_failed
+    invariant every stream: List<Bool> {
+      if @reader.is_reading(stream) {
+        (old @reader).is_reading(stream)
+          and wide_integer(stream, (old self).state(), limit)
+            == wide_integer(stream, @state(), limit)
+      }
+    }
+
     high = @below_narrow((largest >> low_width) + 1)
-    drawn = (high << low_width) | @reader.read_bits(low_width)
+    low = @reader.read_bits(low_width)
+    proof appends_digits(high, max_width, low, low_width)
+    drawn = (high << low_width) | low
     if drawn <= largest { return Int(drawn) }
   }
 }
@@ -86,6 +110,12 @@ pub fn Sampler.below(edit self, limit: Int) -> Int fails Dry | S.Failure {
 pub fn Sampler.below_big(edit self, limit: Nat) -> Nat fails Dry | S.Failure {
   require not limit.is_zero()
   claim if succeeds { result.value() < limit.value() }
+  claim every stream: List<Bool> {
+    if @has_read(stream, since: old self) {
+      integer(stream, (old self).state(), limit.value())
+        == if succeeds { @drew(result.value()) } else { none }
+    }
+  }
 
   if limit.to_u64() is some(word) and Int.of(word) is some(small) {
     return Nat.from_u64(u64(@below(small)))
@@ -95,7 +125,19 @@ pub fn Sampler.below_big(edit self, limit: Nat) -> Nat fails Dry | S.Failure {
   largest = limit.checked_sub(Nat.from_u64(1)) else panic("the limit isn't zero")
   low_width = largest.bit_length() - max_width
   largest_high = largest.shr(low_width).to_u64() else panic("only max_width bits are left")
+  prove low_width == model.low_width(limit.value())
+  proof power_is_shift(low_width)
+  prove largest_high + 1 == high_limit(limit.value())
   loop {
+    invariant not @reader.has_failed
+    invariant every stream: List<Bool> {
+      if @reader.is_reading(stream) {
+        (old @reader).is_reading(stream)
+          and wide_integer(stream, (old self).state(), limit.value())
+            == wide_integer(stream, @state(), limit.value())
+      }
+    }
+
     drawn = @append_bits(@below_narrow(largest_high + 1), low_width)
     if drawn.compare(largest) <= 0 { return drawn }
   }
@@ -103,16 +145,68 @@ pub fn Sampler.below_big(edit self, limit: Nat) -> Nat fails Dry | S.Failure {
 
 // Returns the number whose binary digits are those of `high`, and then the next `count` bits.
 fn Sampler.append_bits(edit self, high: u64, count: Size) -> Nat fails Dry | S.Failure {
+  spec start = (old self).bits_used()
+
   proved require not @reader.has_failed
   claim fails == @reader.has_failed
+  claim if succeeds {
+    @bits_used() == start + count and identical(@pool, old @pool)
+  }
+
+  claim every stream: List<Bool> {
+    if @reader.is_reading(stream) {
+      (old @reader).is_reading(stream)
+        and if succeeds {
+          result.value() == followed_by(high, stream, start, count)
+        } else {
+          stream.size < start + count
+        }
+    }
+  }
 
   whole = count / 64
   partial = count % 64
   var limbs = List.filled(whole + 2, u64(0))
   if partial > 0 { limbs[whole + 1] = high >> (64 - partial) }
-  limbs[whole] = (high <<% partial) | @reader.read_bits(partial)
-  for at in reverse 0..whole { limbs[at] = @reader.read_bits(64) }
-  while limbs.last() == 0 { _ = limbs.pop() }
+  low = @reader.read_bits(partial)
+  limbs[whole] = (high <<% partial) | low
+  proof spans_two_limbs(limbs[whole..], high, low, partial)
+  for at in reverse 0..whole {
+    spec taken = count - 64 * at
+
+    invariant limbs.size == whole + 2 and not @reader.has_failed and @bits_used() == start + taken
+    invariant every stream: List<Bool> {
+      if @reader.is_reading(stream) {
+        (old @reader).is_reading(stream)
+          and limbs_value(limbs[at..]) == followed_by(high, stream, start, taken)
+      }
+    }
+
+    spec above = limbs[at + 1..]
+    limbs[at] = @reader.read_bits(64)
+    prove limbs[at..][1..] == above
+    prove limbs_value(limbs[at..]) == limbs_value(above) * (1 << 64) + limbs[at]
+    prove every stream: List<Bool> {
+      followed_by(high, stream, start, count - 64 * at) == followed_by(
+        followed_by(high, stream, start, count - 64 * at - 64),
+        stream,
+        start + count - 64 * at - 64,
+        64,
+      )
+    } by {
+      follows_in_two(high, stream, start, count - 64 * at - 64, 64)
+    }
+  }
+
+  prove limbs[0..] == limbs
+  spec number = limbs_value(limbs)
+  while limbs.last() == 0 {
+    invariant limbs_value(limbs) == number
+
+    proof big.prefix_value_step(limbs, limbs.size - 1)
+    _ = limbs.pop()
+  }
+
   Nat { limbs }
 }
 
@@ -120,6 +214,18 @@ inline fn Sampler.below_narrow(edit self, limit: u64) -> u64 fails Dry | S.Failu
   require 1 <= limit <= 1 << max_width
   proved require not @reader.has_failed
   claim fails == @reader.has_failed
+  claim if succeeds { result < limit }
+  claim every stream: List<Bool> {
+    if @reader.is_reading(stream) {
+      (old @reader).is_reading(stream)
+        and narrow_integer(stream, (old self).state(), limit)
+          == if succeeds { @drew(result) } else { none }
+    }
+  }
+
+  proof width_is_size(limit - 1)
+  prove limit.is_power_of_two() == (limit == 1 << (limit - 1).bit_width())
+  prove if limit.is_power_of_two() { limit.trailing_zeros() == (limit - 1).bit_width() }
 
   // A power of two leaves nothing over, so it has no need of the pool or its reserve.
   if limit.is_power_of_two() { return @reader.read_bits(limit.trailing_zeros()) }
@@ -194,4 +300,20 @@ pub fn Sampler.float(edit self) -> F64 fails Dry | S.Failure {
 // Whether a draw began with a working sampler, and `stream` could be all of its source's bits.
 spec fn Sampler.has_read(self, stream: [Bool], since: Sampler<S>) -> Bool {
   not since.reader.has_failed and @reader.is_reading(stream)
+}
+
+spec fn Sampler.state(self) -> State { @pool.state(@reader) }
+
+// The model's account of a draw that gave `answer`, and left the sampler as it is now.
+spec fn Sampler.drew(self, answer: Int) -> Drawn { Drawn { answer, after: @state() } }
+
+proof fn spans_two_limbs(limbs: [u64], high: u64, low: u64, count: Int) {
+  require 0 <= count < 64, low < 1 << count, limbs.size == 2
+  require limbs[0] == (high <<% count) | low
+  require limbs[1] == if count > 0 { high >> (64 - count) } else { 0 }
+  claim limbs_value(limbs) == high * (1 << count) + low
+
+  prove limbs_value(limbs) == limbs[1] * (1 << 64) + limbs[0] by { unfold limbs_value(limbs) 3 }
+
+  cases count
 }

@@ -5,12 +5,71 @@
 // Each function gives none if the stream ends before the draw is settled.
 
 import big { bit_size }
-import ./stream { number_at }
+import ./stream { followed_by, number_at, size_bounds }
 
 // A sampler between draws. It has taken `at` bits, and holds a saved `value` that's below `range`.
 pub spec data State { at: Int, value: Int, range: Int, draws: Int }
 
 pub spec data Drawn { answer: Int, after: State }
+
+// The stream's next `count` bits, as they are.
+pub spec fn raw_bits(stream: [Bool], state: State, count: Int) -> Drawn? {
+  if state.at + count > stream.size { return none }
+  Drawn {
+    answer: number_at(stream, state.at, count),
+    after: State { ..state, at: state.at + count },
+  }
+}
+
+// An integer below a limit of any length.
+pub spec fn integer(stream: [Bool], state: State, limit: Int) -> Drawn? {
+  require limit >= 1
+
+  if limit <= 1 << 39 {
+    narrow_integer(stream, state, limit)
+  } else {
+    wide_integer(stream, state, limit)
+  }
+}
+
+pub spec fn narrow_integer(stream: [Bool], state: State, limit: Int) -> Drawn? {
+  require 1 <= limit <= 1 << 39
+  claim if result is some(drawn) { drawn.after.at >= state.at }
+
+  width = bit_size(limit - 1)
+  if limit == 1 << width { raw_bits(stream, state, width) } else { from_pool(stream, state, limit) }
+}
+
+// Draws the leading 39 digits and then the rest, until they make a number that's below the limit.
+pub spec fn wide_integer(stream: [Bool], state: State, limit: Int) -> Drawn? {
+  require limit > 1 << 39
+  decreases max(stream.size - state.at, 0)
+
+  high = try narrow_integer(stream, state, high_limit(limit))
+  low = try raw_bits(stream, high.after, low_width(limit))
+  answer = high.answer * (1 << low_width(limit)) + low.answer
+  if answer < limit { Drawn { ..low, answer } } else { wide_integer(stream, low.after, limit) }
+}
+
+pub spec fn low_width(limit: Int) -> Int {
+  require limit > 1 << 39
+  claim result >= 1 and limit <= (1 << 39) * (1 << result)
+
+  proof {
+    size_bounds(limit - 1)
+    big.bit_size_is_monotonic(1 << 39, limit - 1)
+    shift_of_sum(39, bit_size(limit - 1) - 39)
+  }
+
+  bit_size(limit - 1) - 39
+}
+
+pub spec fn high_limit(limit: Int) -> Int {
+  require limit > 1 << 39
+  claim 1 <= result <= 1 << 39
+
+  (limit - 1) / (1 << low_width(limit)) + 1
+}
 
 // Takes a number below `limit` out of the saved value.
 pub spec fn from_pool(stream: [Bool], state: State, limit: Int) -> Drawn? {
@@ -25,12 +84,13 @@ pub spec fn from_pool(stream: [Bool], state: State, limit: Int) -> Drawn? {
 pub spec fn tries(stream: [Bool], state: State, limit: Int, reserve: Int) -> Drawn? {
   require 1 <= limit <= 1 << 39, 0 <= reserve <= 24
   decreases (max(stream.size - state.at, 0), max(state.range, 0))
+  claim if result is some(drawn) { state.at <= drawn.after.at <= stream.size }
 
   count = bits_to_add(state.range, limit, reserve)
   at = state.at + count
   if at > stream.size { return none }
 
-  value = state.value * (1 << count) + number_at(stream, state.at, count)
+  value = followed_by(state.value, stream, state.at, count)
   range = state.range * (1 << count)
   if value / limit < range / limit {
     return Drawn {

@@ -9,7 +9,7 @@ import big { bit_size }
 import ./model { Drawn, State, bits_to_add, from_pool, tries }
 import ./reader { Reader }
 import ./source { Dry, Source }
-import ./stream { appends_digits, number_at, width_is_size }
+import ./stream { appends_digits, followed_by, width_is_size }
 
 const max_reserve = 24
 
@@ -147,9 +147,7 @@ inline fn Pool.draw<S: Source>(
     prove runs * limit <= @range
     prove reader.bits_used() == start.at + added and @range == start.range * (1 << added)
     prove every stream: List<Bool> {
-      if reader.is_reading(stream) {
-        @value == start.value * (1 << added) + number_at(stream, start.at, added)
-      }
+      if reader.is_reading(stream) { @value == followed_by(start.value, stream, start.at, added) }
     }
 
     if run < runs {
@@ -190,7 +188,7 @@ fn Pool.fill<S: Source>(edit self, width: Int, edit reader: Reader<S>) fails Dry
     if reader.is_reading(stream) {
       (old reader).is_reading(stream)
         and if succeeds {
-          @value == old @value * (1 << added) + number_at(stream, start, added)
+          @value == followed_by(old @value, stream, start, added)
         } else {
           stream.size < start + added
         }
