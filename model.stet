@@ -84,7 +84,9 @@ pub spec fn from_pool(stream: [Bool], state: State, limit: Int) -> Drawn? {
 pub spec fn tries(stream: [Bool], state: State, limit: Int, reserve: Int) -> Drawn? {
   require 1 <= limit <= 1 << 39, 0 <= reserve <= 24
   decreases (max(stream.size - state.at, 0), max(state.range, 0))
-  claim if result is some(drawn) { state.at <= drawn.after.at <= stream.size }
+  claim if result is some(drawn) {
+    state.at + bits_to_add(state.range, limit, reserve) <= drawn.after.at <= stream.size
+  }
 
   count = bits_to_add(state.range, limit, reserve)
   at = state.at + count
