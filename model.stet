@@ -115,3 +115,7 @@ pub spec fn bits_to_add(range: Int, limit: Int, reserve: Int) -> Int {
   if bit_size(range) > width + reserve { return 0 }
   min(width + 2 * reserve, 63) + 1 - bit_size(range)
 }
+
+pub spec fn are_weights(weights: [Int]) -> Bool {
+  weights.sum() > 0 and every weight in weights { weight >= 0 }
+}

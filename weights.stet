@@ -1,11 +1,13 @@
 // A table of weights, and the walk along binary digits that picks one of them. boundary.stet
 // explains intervals and cells.
 
-import big { Nat }
+import big { Nat, bit_size }
 import ./boundary { Boundary, Depth, kept_digits }
+import ./model { are_weights }
 import ./pool { Pool }
 import ./reader { Reader }
 import ./source { Dry, Source }
+import ./stream { width_is_size }
 
 // Why some numbers can't be weights. An empty list is `all_zero`.
 pub type BadWeights = negative(Size) | all_zero
@@ -33,8 +35,9 @@ pub type Weights {
   // The outcome that has all of the weight, if one does.
   certain: Size?,
 }
-  claim zero_weights_are_empty(@exact.values(), @boundaries)
-  claim if @certain is some(outcome) { is_possible(@exact.values(), outcome) }
+  claim are_weights(@exact.values()) and are_running_sums(@boundaries, @exact.values())
+  claim @width == bit_size(@exact.values().size - 1)
+  claim @certain == @exact.values().find(@exact.values().sum())
   claim every cell, outcome in @guide { starts_by(@boundaries, outcome, cell, @guide_depth) }
 
 // Running totals would be quicker to search, but one huge weight would make them all huge.
@@ -49,7 +52,9 @@ pub fn Weights.new(weights: [Int]) -> Weights fails BadWeights {
   if weights.find_where(weight => weight < 0) is some(at) { fail :negative(at) }
 
   var total: u64 = 0
-  for weight in weights {
+  for at, weight in weights {
+    invariant total == weights[..at].sum()
+
     total = total.checked_add(u64(weight)) else return Weights.from_big(weights.map(to_nat))
   }
 
@@ -57,8 +62,8 @@ pub fn Weights.new(weights: [Int]) -> Weights fails BadWeights {
 
   var boundaries: List<Boundary> = [Boundary.of(0, total)], sum: u64 = 0
   for at, weight in weights {
-    invariant zero_weights_are_empty(weights[..at], boundaries)
-    invariant boundaries[at].stands_for(sum, total) and boundaries[0].stands_for(0, 1)
+    invariant sum == weights[..at].sum() and boundaries.size == at + 1
+    invariant every i, boundary in boundaries { boundary.stands_for(weights[..i].sum(), total) }
 
     sum += u64(weight)
     boundaries.push(Boundary.of(sum, total))
@@ -78,24 +83,30 @@ pub fn Weights.from_big(take weights: List<Nat>) -> Weights fails BadWeights {
 
   var boundaries: List<Boundary> = [Boundary.of(0, 1)], sum = Nat.zero()
   for at, weight in weights {
-    invariant zero_weights_are_empty(values_of(weights)[..at], boundaries)
-    invariant boundaries[at].stands_for(sum.value(), total.value())
-      and boundaries[0].stands_for(0, 1)
+    invariant sum.value() == values_of(weights)[..at].sum() and boundaries.size == at + 1
+    invariant every i, boundary in boundaries {
+      boundary.stands_for(values_of(weights)[..i].sum(), total.value())
+    }
 
     sum = sum.add(weight)
     boundaries.push(Boundary.of_big(sum, total))
   }
 
   certain = weights.find(total)
+  prove every weight in weights { (weight == total) == (weight.value() == total.value()) } by {
+    weight.equals_by_value(total)
+  }
+
   prepare(:large(weights), boundaries, certain)
 }
 
 fn prepare(take exact: Exact, take boundaries: List<Boundary>, certain: Size?) -> Weights {
-  proved require zero_weights_are_empty(exact.values(), boundaries), boundaries[0].stands_for(0, 1)
-  proved require if certain is some(outcome) { is_possible(exact.values(), outcome) }
+  proved require are_weights(exact.values()), are_running_sums(boundaries, exact.values())
+  proved require certain == exact.values().find(exact.values().sum())
   claim result.values() == (old exact).values()
 
   width = (boundaries.size - 2).bit_width()
+  proof width_is_size(u64(boundaries.size - 2))
 
   // A finer guide makes the search's branch predictable, which pays while it fits in the cache.
   guide_depth = max(width, min(width + 3, 14))
@@ -205,6 +216,7 @@ fn walk_exactly<S: Source>(weights: [Nat], cell: u64, edit reader: Reader<S>) ->
 }
 
 fn sum_of(weights: [Nat]) -> Nat {
+  claim result.value() == values_of(weights).sum()
   claim (result.value() == 0) == weights.all(weight => weight.value() == 0)
 
   var sum = Nat.zero()
@@ -232,9 +244,9 @@ spec fn is_possible(weights: [Int], outcome: Int) -> Bool {
   0 <= outcome < weights.size and weights[outcome] != 0
 }
 
-spec fn zero_weights_are_empty(weights: [Int], boundaries: [Boundary]) -> Bool {
+spec fn are_running_sums(boundaries: [Boundary], weights: [Int]) -> Bool {
   boundaries.size == weights.size + 1
-    and every at, weight in weights { weight != 0 or boundaries[at] == boundaries[at + 1] }
+    and every at, boundary in boundaries { boundary.stands_for(weights[..at].sum(), weights.sum()) }
 }
 
 // Whether an outcome's interval starts no later than a cell does.
