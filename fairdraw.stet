@@ -4,7 +4,9 @@ pub module
 
 import big { Nat, limbs_value }
 import ./boundary { Boundary }
-import ./model { Drawn, State, high_limit, integer, narrow_integer, raw_bits, wide_integer }
+import ./model {
+  Drawn, State, choice, event, high_limit, integer, narrow_integer, raw_bits, wide_integer,
+}
 import ./odds { decide }
 import ./pool { Pool, max_width }
 import ./reader { Reader }
@@ -36,6 +38,12 @@ pub unique type Sampler<S: Source> { reader: Reader<S>, pool: Pool }
   claim every pub method { fails == @reader.has_failed }
   claim every pub method {
     if old @reader.has_failed { fails Dry }
+  }
+  // The claims of all of a sampler's draws can be about one and the same stream.
+  claim every pub method {
+    every stream: List<Bool> {
+      if @reader.is_reading(stream) { (old @reader).is_reading(stream) }
+    }
   }
 
 // Makes a sampler. It reads nothing until a draw needs a bit.
@@ -237,6 +245,12 @@ pub fn Sampler.chance(edit self, numerator: Int, denominator: Int) -> Bool fails
   require 0 <= numerator <= denominator, denominator >= 1
   claim if succeeds and numerator == 0 { not result }
   claim if succeeds and numerator == denominator { result }
+  claim every stream: List<Bool> {
+    if @has_read(stream, since: old self) {
+      event(stream, (old self).state(), numerator, denominator)
+        == if succeeds { @drew(Int(not result)) } else { none }
+    }
+  }
 
   @reader.check_usable()
   if numerator == 0 or numerator == denominator { return numerator != 0 }
@@ -259,11 +273,18 @@ pub fn Sampler.chance_big(edit self, numerator: Nat, denominator: Nat) -> Bool
   claim numerator.value() <= denominator.value()  // No other call comes back.
   claim if succeeds and numerator.is_zero() { not result }
   claim if succeeds and numerator == denominator { result }
+  claim every stream: List<Bool> {
+    if @has_read(stream, since: old self) {
+      event(stream, (old self).state(), numerator.value(), denominator.value())
+        == if succeeds { @drew(Int(not result)) } else { none }
+    }
+  }
 
   // As a `require`, this comparison would give every caller a warning that it runs a loop.
   if numerator.compare(denominator) > 0 { panic("the numerator is larger than the denominator") }
 
   @reader.check_usable()
+  proof numerator.equals_by_value(denominator)
   if numerator.is_zero() or numerator == denominator { return not numerator.is_zero() }
 
   decide(
@@ -278,6 +299,13 @@ pub fn Sampler.chance_big(edit self, numerator: Nat, denominator: Nat) -> Bool
 pub fn Sampler.choose(edit self, weights: Weights) -> Size fails Dry | S.Failure {
   claim if succeeds {
     result < weights.values().size and weights.values()[result] != 0
+  }
+
+  claim every stream: List<Bool> {
+    if @has_read(stream, since: old self) {
+      choice(stream, (old self).state(), weights.values())
+        == if succeeds { @drew(result) } else { none }
+    }
   }
 
   @reader.check_usable()

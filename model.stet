@@ -119,3 +119,80 @@ pub spec fn bits_to_add(range: Int, limit: Int, reserve: Int) -> Int {
 pub spec fn are_weights(weights: [Int]) -> Bool {
   weights.sum() > 0 and every weight in weights { weight >= 0 }
 }
+
+// The index of one of the weights. Its first digits come from the pool, and if those settle it,
+// their place among the answer's cells goes back. boundary.stet explains intervals and cells.
+pub spec fn choice(stream: [Bool], state: State, weights: [Int]) -> Drawn? {
+  if weights.find(weights.sum()) is some(certain) { return Drawn { answer: certain, after: state } }
+
+  depth = first_depth(state.draws, weights.size)
+  Drawn { answer: cell, after } = try from_pool(stream, state, 1 << depth)
+  if holder(weights, cell, depth) is some(answer) {
+    return Drawn { answer, after: with_place_saved(after, weights, answer, cell, depth) }
+  }
+
+  Walked { answer, at } = try walk(stream, after.at, weights, cell, depth)
+  Drawn { answer, after: State { ..after, at } }
+}
+
+// An event is a choice between two weights, and happens if the answer is 0.
+pub spec fn event(stream: [Bool], state: State, numerator: Int, denominator: Int) -> Drawn? {
+  choice(stream, state, [numerator, denominator - numerator])
+}
+
+// As with `bits_to_add`, all that matters for fairness is that this can't see the value.
+pub spec fn first_depth(draws: Int, outcomes: Int) -> Int {
+  claim 0 <= result <= 39 and 1 <= 1 << result <= 1 << 39
+
+  reserve = min(bit_size(draws), 24)
+  min(reserve + min(bit_size(outcomes - 1), reserve), 39)
+}
+
+pub spec fn with_place_saved(
+  state: State,
+  weights: [Int],
+  outcome: Int,
+  cell: Int,
+  depth: Int,
+) -> State {
+  first = first_cell(weights, outcome, depth)
+  cells = end_cell(weights, outcome, depth) - first
+  State { ..state, value: state.value * cells + (cell - first), range: state.range * cells }
+}
+
+pub spec data Walked { answer: Int, at: Int }
+
+// Halves a cell by each bit from `at` on, until it lies within one outcome's interval.
+pub spec fn walk(stream: [Bool], at: Int, weights: [Int], cell: Int, depth: Int) -> Walked? {
+  decreases max(stream.size - at, 0)
+
+  if holder(weights, cell, depth) is some(answer) { return Walked { answer, at } }
+  if at >= stream.size { return none }
+  walk(stream, at + 1, weights, followed_by(cell, stream, at, 1), depth + 1)
+}
+
+// The outcome whose interval holds all of a cell, if there is one.
+pub spec fn holder(weights: [Int], cell: Int, depth: Int) -> Int? {
+  opaque
+  range_list(0, weights.size).find_where(outcome => holds(weights, outcome, cell, depth))
+}
+
+pub spec fn holds(weights: [Int], outcome: Int, cell: Int, depth: Int) -> Bool {
+  0 <= outcome < weights.size
+    and start_of(weights, outcome, depth) <= cell * weights.sum()
+    and (cell + 1) * weights.sum() <= start_of(weights, outcome + 1, depth)
+}
+
+// Where an outcome's interval starts, on a scale where each cell is as long as the weights' sum.
+pub spec fn start_of(weights: [Int], outcome: Int, depth: Int) -> Int {
+  weights[..outcome.clamp(0, weights.size)].sum() * (1 << max(depth, 0))
+}
+
+// An outcome holds the cells from `first_cell` up to, but not including, `end_cell`.
+pub spec fn first_cell(weights: [Int], outcome: Int, depth: Int) -> Int {
+  (start_of(weights, outcome, depth) + weights.sum() - 1) / max(weights.sum(), 1)
+}
+
+pub spec fn end_cell(weights: [Int], outcome: Int, depth: Int) -> Int {
+  start_of(weights, outcome + 1, depth) / max(weights.sum(), 1)
+}

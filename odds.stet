@@ -3,6 +3,8 @@
 
 import big { Nat }
 import ./boundary { Boundary }
+import ./intervals { odds_place_cell }
+import ./model { Drawn, event }
 import ./pool { Pool }
 import ./reader { Reader }
 import ./source { Dry, Source }
@@ -16,13 +18,31 @@ pub inline fn decide<S: Source>(
   edit reader: Reader<S>,
   fraction: fn() -> (Nat, Nat),
 ) -> Bool fails Dry | S.Failure {
-  proved require not reader.has_failed
+  spec part = fraction().0.value()
+  spec whole = fraction().1.value()
+
+  proved require not reader.has_failed, 0 < part < whole, boundary.stands_for(part, whole)
   claim fails == reader.has_failed
+  claim every stream: List<Bool> {
+    if reader.is_reading(stream) {
+      (old reader).is_reading(stream)
+        and event(stream, (old pool).state(old reader), part, whole)
+          == if succeeds {
+            Drawn { answer: Int(not result), after: pool.state(reader) }
+          } else {
+            none
+          }
+    }
+  }
 
   depth = pool.digits_to_draw(1)
   cell = pool.draw_digits(depth, edit reader)
   below = boundary.cells_below(depth)
   above = boundary.first_cell_above(depth)
+  proof odds_place_cell(part, whole, boundary, cell, depth)
+  prove depth == model.first_depth((old pool).state(old reader).draws, 2)
+  prove [part, whole - part].sum() == whole and [part, whole - part].find(whole) is none
+  prove (cell -% below < above - below) == (below <= cell < above)
 
   // This is true if below <= cell < above. It's one test, so that it doesn't branch on the answer.
   if cell -% below < above - below {
@@ -38,6 +58,8 @@ pub inline fn decide<S: Source>(
 }
 
 fn two_weights(numerator: Nat, denominator: Nat) -> Weights {
+  claim result.values() == [numerator.value(), denominator.value() - numerator.value()]
+
   against = denominator.checked_sub(numerator) else panic("the probability is at most 1")
   Weights.from_big([numerator, against]) catch _ { panic("the denominator isn't zero") }
 }

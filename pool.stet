@@ -6,7 +6,7 @@
 // Recycling".
 
 import big { bit_size }
-import ./model { Drawn, State, bits_to_add, from_pool, tries }
+import ./model { Drawn, State, bits_to_add, first_depth, from_pool, tries }
 import ./reader { Reader }
 import ./source { Dry, Source }
 import ./stream { appends_digits, followed_by, width_is_size }
@@ -69,6 +69,11 @@ pub inline fn Pool.draw_below<S: Source>(edit self, limit: u64, edit reader: Rea
 // as many to spare as the reserve, they seldom fail to settle it. A first draw takes none, and so
 // reads no more than it needs.
 pub inline fn Pool.digits_to_draw(self, width: Size) -> Width {
+  claim every outcomes: Size {
+    if width == bit_size(outcomes - 1) { result == first_depth(@draws, outcomes) }
+  }
+
+  proof width_is_size(u64(@draws))
   min(@reserve() + min(width, @reserve()), max_width)
 }
 

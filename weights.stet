@@ -3,11 +3,12 @@
 
 import big { Nat, bit_size }
 import ./boundary { Boundary, Depth, kept_digits }
-import ./model { are_weights }
+import ./intervals { boundaries_place_cell, only_one_can_hold }
+import ./model { Drawn, Walked, are_weights, choice, holder, start_of, walk }
 import ./pool { Pool }
 import ./reader { Reader }
 import ./source { Dry, Source }
-import ./stream { width_is_size }
+import ./stream { followed_by, power_is_shift, width_is_size }
 
 // Why some numbers can't be weights. An empty list is `all_zero`.
 pub type BadWeights = negative(Size) | all_zero
@@ -132,6 +133,7 @@ inline fn Weights.guess(self, cell: u64, depth: Depth) -> Size {
 inline fn outcome_at(boundaries: [Boundary], from: Size, cell: u64, depth: Depth) -> Size {
   proved require starts_by(boundaries, from, cell, depth)
   claim starts_by(boundaries, result, cell, depth) and result + 1 < boundaries.size
+  claim cell < boundaries[result + 1].first_cell_above(depth)
 
   var outcome = from
   while boundaries[outcome + 1].first_cell_above(depth) <= cell { outcome += 1 }
@@ -145,6 +147,13 @@ pub inline fn pick<S: Source>(weights: Weights, edit pool: Pool, edit reader: Re
   proved require not reader.has_failed
   claim fails == reader.has_failed
   claim if succeeds { is_possible(weights.values(), result) }
+  claim every stream: List<Bool> {
+    if reader.is_reading(stream) {
+      (old reader).is_reading(stream)
+        and choice(stream, (old pool).state(old reader), weights.values())
+          == if succeeds { Drawn { answer: result, after: pool.state(reader) } } else { none }
+    }
+  }
 
   if weights.certain is some(outcome) { return outcome }
 
@@ -153,6 +162,7 @@ pub inline fn pick<S: Source>(weights: Weights, edit pool: Pool, edit reader: Re
   outcome = outcome_at(weights.boundaries, weights.guess(cell, depth), cell, depth)
   first = weights.boundaries[outcome].first_cell_above(depth)
   end = weights.boundaries[outcome + 1].cells_below(depth)
+  proof weights.places_cell(outcome, cell, depth)
   if cell >= end { return walk_on(weights, cell, depth, edit reader) }
 
   // The answer doesn't tell which of its cells came up, so that's still random.
@@ -167,14 +177,34 @@ pub fn walk_on<S: Source>(
   start_depth: Depth,
   edit reader: Reader<S>,
 ) -> Size fails Dry | S.Failure {
-  proved require not reader.has_failed
+  spec at = (old reader).bits_used()
+
+  proved require not reader.has_failed, holder(weights.values(), start, start_depth) is none
   claim fails == reader.has_failed
   claim if succeeds { is_possible(weights.values(), result) }
+  claim every stream: List<Bool> {
+    if reader.is_reading(stream) {
+      (old reader).is_reading(stream)
+        and walk(stream, at, weights.values(), start, start_depth)
+          == if succeeds { Walked { answer: result, at: reader.bits_used() } } else { none }
+    }
+  }
 
   var cell = start, outcome = weights.guess(start, start_depth)
   for depth in start_depth + 1..=kept_digits {
+    invariant not reader.has_failed and holder(weights.values(), cell, depth - 1) is none
+    invariant starts_by(weights.boundaries, outcome, cell, depth - 1)
+    invariant every stream: List<Bool> {
+      if reader.is_reading(stream) {
+        (old reader).is_reading(stream)
+          and walk(stream, at, weights.values(), start, start_depth)
+            == walk(stream, reader.bits_used(), weights.values(), cell, depth - 1)
+      }
+    }
+
     cell = 2 * cell + reader.read_bits(1)
     outcome = outcome_at(weights.boundaries, outcome, cell, depth)
+    proof weights.places_cell(outcome, cell, depth)
     if cell < weights.boundaries[outcome + 1].cells_below(depth) { return outcome }
   }
 
@@ -188,30 +218,57 @@ pub fn walk_on<S: Source>(
 // fair bits, a draw gets here less than once in 2^62 for each boundary.
 fn walk_exactly<S: Source>(weights: [Nat], cell: u64, edit reader: Reader<S>) -> Size
     fails Dry | S.Failure {
-  proved require not reader.has_failed
+  spec values = values_of(weights)
+  spec at = (old reader).bits_used()
+
+  proved require not reader.has_failed, are_weights(values)
   claim fails == reader.has_failed
-  claim if succeeds { is_possible(values_of(weights), result) }
+  claim if succeeds { is_possible(values, result) }
+  claim every stream: List<Bool> {
+    if reader.is_reading(stream) {
+      (old reader).is_reading(stream)
+        and walk(stream, at, values, cell, kept_digits)
+          == if succeeds { Walked { answer: result, at: reader.bits_used() } } else { none }
+    }
+  }
 
   // Lengths are scaled so that a cell is always `total` long. `gap` is the distance from the start
   // of the cell to the end of the outcome's interval.
   total = sum_of(weights).to_integer()
   var outcome = 0, depth = kept_digits
   var gap = weights[0].shl(depth).to_integer().sub(total.mul_int(Int(cell)))
+  spec var long_cell: Int = cell
+  proof power_is_shift(depth)
   loop {
-    invariant outcome < weights.size and (weights[outcome].value() != 0 or gap.value() <= 0)
+    invariant outcome < weights.size and depth >= 0 and not reader.has_failed
+    invariant start_of(values, outcome, depth) <= long_cell * values.sum()
+    invariant gap.value() == start_of(values, outcome + 1, depth) - long_cell * values.sum()
+    invariant every stream: List<Bool> {
+      if reader.is_reading(stream) {
+        (old reader).is_reading(stream)
+          and walk(stream, at, values, cell, kept_digits)
+            == walk(stream, reader.bits_used(), values, long_cell, depth)
+      }
+    }
 
+    proof power_is_shift(depth)
     while gap.sign() <= 0 {
-      invariant outcome < weights.size and (weights[outcome].value() != 0 or gap.value() <= 0)
+      invariant outcome < weights.size
+      invariant start_of(values, outcome, depth) <= long_cell * values.sum()
+      invariant gap.value() == start_of(values, outcome + 1, depth) - long_cell * values.sum()
 
       outcome += 1
       gap = gap.add(weights[outcome].shl(depth).to_integer())
     }
 
+    proof only_one_can_hold(values, outcome, long_cell, depth)
     if gap.compare(total) >= 0 { return outcome }
 
     depth += 1
     gap = gap.shl(1)
-    if reader.read_bits(1) == 1 { gap = gap.sub(total) }
+    bit = reader.read_bits(1)
+    if bit == 1 { gap = gap.sub(total) }
+    spec long_cell = 2 * long_cell + bit
   }
 }
 
@@ -254,4 +311,26 @@ spec fn starts_by(boundaries: [Boundary], outcome: Int, cell: Int, depth: Int) -
   0 <= outcome < boundaries.size
     and 0 <= depth <= kept_digits
     and boundaries[outcome].is_at_most(cell, depth)
+}
+
+proof fn Weights.places_cell(self, outcome: Int, cell: Int, depth: Depth) {
+  spec first = @boundaries[outcome].first_cell_above(depth)
+  spec end = @boundaries[outcome + 1].cells_below(depth)
+
+  require starts_by(@boundaries, outcome, cell, depth), outcome + 1 < @boundaries.size
+  require cell < @boundaries[outcome + 1].first_cell_above(depth)
+
+  claim holder(@values(), cell, depth) == if cell < end { some(outcome) } else { none }
+  claim first == model.first_cell(@values(), outcome, depth)
+    and end == model.end_cell(@values(), outcome, depth)
+  claim first <= cell and end <= 1 << depth
+
+  boundaries_place_cell(
+    @values(),
+    outcome,
+    @boundaries[outcome],
+    @boundaries[outcome + 1],
+    cell,
+    depth,
+  )
 }
