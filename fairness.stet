@@ -6,7 +6,11 @@
 // uniform given its answer, which is what the next draw supposes.
 
 import big { bit_size }
-import ./model { Drawn, State, bits_to_add, from_pool, high_limit, low_width, tries }
+import ./intervals { held_cells_are_a_run, holder_holds, intervals_are_in_order }
+import ./model {
+  Drawn, State, are_weights, bits_to_add, choice, end_cell, first_cell, first_depth, from_pool,
+  high_limit, holder, holds, low_width, start_of, tries, walk,
+}
 import ./stream { followed_by, follows_in_two, number_at, size_bounds }
 
 // The number of the case that a state is in, looking as far as position `end` of the stream.
@@ -113,7 +117,148 @@ pub proof fn wide_tries_cover_the_limit(limit: Int) {
   shift_of_sum(38, low_width(limit))
 }
 
-// The rest is the induction on tries.
+// A choice's digits from the pool, followed by the rest of the stream, are a uniform cell. The
+// choice gives an outcome just when that's one of the outcome's cells.
+pub proof fn choice_follows_its_cell(
+  stream: [Bool],
+  state: State,
+  weights: [Int],
+  digits: Drawn,
+  outcome: Int,
+) {
+  spec unread = stream.size - digits.after.at
+  spec cell = followed_by(digits.answer, stream, digits.after.at, unread)
+  spec depth = first_depth(state.draws, weights.size) + unread
+
+  require are_weights(weights), not weights.has(weights.sum()), 0 <= outcome < weights.size
+  require from_pool(stream, state, 1 << first_depth(state.draws, weights.size)) == digits
+
+  claim (choice(stream, state, weights) is some(drawn) and drawn.answer == outcome)
+    == (first_cell(weights, outcome, depth) <= cell < end_cell(weights, outcome, depth))
+
+  walk_follows_its_cell(
+    stream,
+    digits.after.at,
+    weights,
+    digits.answer,
+    first_depth(state.draws, weights.size),
+    outcome,
+  )
+  held_cells_are_a_run(weights, outcome, cell, depth)
+}
+
+// Of the 2^depth cells, an outcome has no more than its weight's share, and is short by fewer than
+// two. So as the stream gets longer, its probability comes to exactly that share.
+pub proof fn cells_match_the_weight(weights: [Int], outcome: Int, depth: Int) {
+  spec first = first_cell(weights, outcome, depth)
+  spec end = end_cell(weights, outcome, depth)
+
+  require are_weights(weights), 0 <= outcome < weights.size, depth >= 0
+
+  claim 0 <= first and end <= 1 << depth
+  claim (end - first) * weights.sum()
+    <= weights[outcome] * (1 << depth)
+    < (end - first + 2) * weights.sum()
+
+  prove weights[..outcome + 1].sum() == weights[..outcome].sum() + weights[outcome]
+  prove start_of(weights, outcome + 1, depth)
+    == start_of(weights, outcome, depth) + weights[outcome] * (1 << depth)
+  intervals_are_in_order(weights, outcome, outcome + 1, depth)
+  intervals_are_in_order(weights, outcome + 1, weights.size, depth)
+  held_cells_are_a_run(weights, outcome, first, depth)
+  held_cells_are_a_run(weights, outcome, first - 1, depth)
+  held_cells_are_a_run(weights, outcome, end, depth)
+  held_cells_are_a_run(weights, outcome, end - 1, depth)
+}
+
+// What a choice saves is one-to-one too. If its first digits settle it, the new value numbers each
+// pair of one of the answer's cells and a value that the digits left. Otherwise it's just that
+// value.
+pub proof fn choice_saves_each_case_once(
+  stream: [Bool],
+  state: State,
+  weights: [Int],
+  digits: Drawn,
+  drawn: Drawn,
+) {
+  spec depth = first_depth(state.draws, weights.size)
+  spec first = first_cell(weights, drawn.answer, depth)
+  spec cells = end_cell(weights, drawn.answer, depth) - first
+  spec (left, saved) = (digits.after, drawn.after)
+
+  require are_weights(weights), not weights.has(weights.sum())
+  require from_pool(stream, state, 1 << depth) == digits, 0 <= left.value < left.range
+  require choice(stream, state, weights) == drawn
+
+  claim if first <= digits.answer < first + cells {
+    saved.at == left.at
+      and saved.range == left.range * cells
+      and 0 <= saved.value < saved.range
+      and (saved.value / cells, first + saved.value % cells) == (left.value, digits.answer)
+  } else {
+    saved.at > left.at and (saved.value, saved.range) == (left.value, left.range)
+  }
+
+  prove 0 <= drawn.answer < weights.size
+  holder_holds(weights, drawn.answer, digits.answer, depth)
+  held_cells_are_a_run(weights, drawn.answer, digits.answer, depth)
+  if first <= digits.answer < first + cells {
+    big.division_is_unique(saved.value, cells, left.value, digits.answer - first)
+  }
+}
+
+// The rest is the induction on a walk's bits, and on the pool's tries.
+
+proof fn walk_follows_its_cell(
+  stream: [Bool],
+  at: Int,
+  weights: [Int],
+  cell: Int,
+  depth: Int,
+  outcome: Int,
+) {
+  spec unread = stream.size - at
+  spec last_cell = followed_by(cell, stream, at, unread)
+
+  require are_weights(weights), 0 <= outcome < weights.size, depth >= 0, at <= stream.size
+  decreases stream.size - at
+
+  claim (walk(stream, at, weights, cell, depth) is some(walked) and walked.answer == outcome)
+    == holds(weights, outcome, last_cell, depth + unread)
+
+  holder_holds(weights, outcome, cell, depth)
+  if holder(weights, cell, depth) is some(answer) {
+    holder_holds(weights, answer, cell, depth)
+    parts_are_held(weights, answer, cell, depth, unread, number_at(stream, at, unread))
+    holder_holds(weights, answer, last_cell, depth + unread)
+    holder_holds(weights, outcome, last_cell, depth + unread)
+  } else if unread > 0 {
+    walk_follows_its_cell(
+      stream,
+      at + 1,
+      weights,
+      followed_by(cell, stream, at, 1),
+      depth + 1,
+      outcome,
+    )
+    follows_in_two(cell, stream, at, 1, unread - 1)
+  }
+}
+
+proof fn parts_are_held(weights: [Int], outcome: Int, cell: Int, depth: Int, more: Int, part: Int) {
+  require are_weights(weights), depth >= 0, more >= 0, 0 <= part < 1 << more
+  require holds(weights, outcome, cell, depth)
+  claim holds(weights, outcome, cell * (1 << more) + part, depth + more)
+
+  (scale, total) = (1 << more, weights.sum())
+  shift_of_sum(depth, more)
+  prove start_of(weights, outcome, depth + more) == start_of(weights, outcome, depth) * scale
+  prove start_of(weights, outcome + 1, depth + more)
+    == start_of(weights, outcome + 1, depth) * scale
+  prove start_of(weights, outcome, depth) * scale <= cell * total * scale
+  prove (cell + 1) * total * scale <= start_of(weights, outcome + 1, depth) * scale
+  prove 0 <= part * total and (part + 1) * total <= scale * total
+}
 
 // Where a state stands once a try has added its bits.
 spec fn filled(stream: [Bool], state: State, limit: Int, reserve: Int) -> State {

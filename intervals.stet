@@ -30,6 +30,14 @@ pub proof fn only_one_can_hold(weights: [Int], outcome: Int, cell: Int, depth: I
   unfold holder(weights, cell, depth)
 }
 
+pub proof fn holder_holds(weights: [Int], outcome: Int, cell: Int, depth: Int) {
+  require are_weights(weights), depth >= 0
+  claim (holder(weights, cell, depth) == outcome) == holds(weights, outcome, cell, depth)
+
+  unfold holder(weights, cell, depth)
+  if holds(weights, outcome, cell, depth) { only_one_can_hold(weights, outcome, cell, depth) }
+}
+
 pub proof fn held_cells_are_a_run(weights: [Int], outcome: Int, cell: Int, depth: Int) {
   require are_weights(weights), 0 <= outcome < weights.size, depth >= 0
   claim (first_cell(weights, outcome, depth) <= cell)

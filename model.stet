@@ -165,6 +165,7 @@ pub spec data Walked { answer: Int, at: Int }
 // Halves a cell by each bit from `at` on, until it lies within one outcome's interval.
 pub spec fn walk(stream: [Bool], at: Int, weights: [Int], cell: Int, depth: Int) -> Walked? {
   decreases max(stream.size - at, 0)
+  claim if result is some(walked) { 0 <= walked.answer < weights.size and walked.at >= at }
 
   if holder(weights, cell, depth) is some(answer) { return Walked { answer, at } }
   if at >= stream.size { return none }
@@ -174,6 +175,9 @@ pub spec fn walk(stream: [Bool], at: Int, weights: [Int], cell: Int, depth: Int)
 // The outcome whose interval holds all of a cell, if there is one.
 pub spec fn holder(weights: [Int], cell: Int, depth: Int) -> Int? {
   opaque
+
+  claim if result is some(outcome) { 0 <= outcome < weights.size }
+
   range_list(0, weights.size).find_where(outcome => holds(weights, outcome, cell, depth))
 }
 
