@@ -5,14 +5,16 @@ pub module
 import big { Nat, limbs_value }
 import ./boundary { Boundary }
 import ./model {
-  Drawn, State, choice, event, high_limit, integer, narrow_integer, raw_bits, wide_integer,
+  Drawn, State, choice, event, high_limit, integer, is_gap_above, is_short_of_a_double,
+  narrow_integer, raw_bits, wide_integer,
 }
 import ./odds { decide }
 import ./pool { Pool, max_width }
 import ./reader { Reader }
 import ./source
 import ./stream {
-  appends_digits, followed_by, follows_in_two, number_at, power_is_shift, width_is_size,
+  appends_digits, followed_by, follows_in_two, number_at, number_splits, power_is_shift,
+  width_is_size,
 }
 import ./weights { pick }
 
@@ -316,13 +318,42 @@ pub fn Sampler.choose(edit self, weights: Weights) -> Size fails Dry | S.Failure
 // can come up, including 0 and the subnormals, and its probability is exactly the distance to the
 // next one. It takes 54 bits on average.
 pub fn Sampler.float(edit self) -> F64 fails Dry | S.Failure {
-  claim if succeeds { 0.0 <= result < 1.0 }
+  spec start = (old self).bits_used()
+
+  claim if succeeds { 0.0 <= result < 1.0 and identical(@pool, old @pool) }
+  claim every stream: List<Bool> {
+    if @has_read(stream, since: old self) {
+      if succeeds {
+        is_gap_above(result.bits(), stream, start, @bits_used())
+      } else {
+        is_short_of_a_double(stream, start)
+      }
+    }
+  }
 
   @reader.check_usable()
 
   // The stream is the real number's binary digits, so its leading zeros give the exponent.
-  exponent = u64(subnormal_zeros - @reader.count_zeros(subnormal_zeros))
-  F64.from_bits((exponent << fraction_bits) | @reader.read_bits(fraction_bits))
+  zeros = @reader.count_zeros(subnormal_zeros)
+  prove every stream: List<Bool> {
+    if @reader.is_reading(stream) and stream.size < @bits_used() + fraction_bits {
+      is_short_of_a_double(stream, start)
+    }
+  } by {
+    short_fraction_is_short(stream, start, zeros)
+  }
+
+  fraction = @reader.read_bits(fraction_bits)
+  bits = (u64(subnormal_zeros - zeros) << fraction_bits) | fraction
+  prove bits == (1022 - zeros) * (1 << 52) + fraction
+  prove F64.from_bits(bits).bits() == bits
+  prove every stream: List<Bool> {
+    if @reader.is_reading(stream) { is_gap_above(bits, stream, start, @bits_used()) }
+  } by {
+    digits_make_a_double(stream, start, zeros, fraction)
+  }
+
+  F64.from_bits(bits)
 }
 
 // Whether a draw began with a working sampler, and `stream` could be all of its source's bits.
@@ -344,4 +375,35 @@ proof fn spans_two_limbs(limbs: [u64], high: u64, low: u64, count: Int) {
   prove limbs_value(limbs) == limbs[1] * (1 << 64) + limbs[0] by { unfold limbs_value(limbs) 3 }
 
   cases count
+}
+
+proof fn digits_make_a_double(stream: [Bool], start: Int, zeros: Int, fraction: Int) {
+  spec lead = min(zeros + 1, 1022)
+  spec bits = (1022 - zeros) * (1 << 52) + fraction
+
+  require 0 <= zeros <= 1022, start + lead + 52 <= stream.size
+  require number_at(stream, start, lead) == Int(zeros < 1022)
+  require number_at(stream, start + lead, 52) == fraction
+
+  claim is_gap_above(bits, stream, start, start + lead + 52)
+
+  number_splits(stream, start, lead, 52)
+  prove bits / (1 << 52) == 1022 - zeros and bits % (1 << 52) == fraction
+  if fraction + 1 == 1 << 52 {
+    prove (bits + 1) / (1 << 52) == 1023 - zeros and (bits + 1) % (1 << 52) == 0
+    if zeros < 1022 { shift_of_sum(1021 - zeros, 1) }
+  } else {
+    prove (bits + 1) / (1 << 52) == 1022 - zeros and (bits + 1) % (1 << 52) == fraction + 1
+  }
+}
+
+proof fn short_fraction_is_short(stream: [Bool], start: Int, zeros: Int) {
+  spec lead = min(zeros + 1, 1022)
+
+  require 0 <= zeros <= 1022, start + lead <= stream.size < start + lead + 52
+  require number_at(stream, start, lead) <= 1
+
+  claim is_short_of_a_double(stream, start)
+
+  number_splits(stream, start, lead, stream.size - start - lead)
 }

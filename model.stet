@@ -12,6 +12,27 @@ pub spec data State { at: Int, value: Int, range: Int, draws: Int }
 
 pub spec data Drawn { answer: Int, after: State }
 
+// The size of the double with these IEEE 754 bits, as a multiple of the tiniest one, 2^-1074. The
+// next double up has the next bits.
+pub spec fn in_tiniest_units(bits: Int) -> Int {
+  (exponent, fraction) = (bits / (1 << 52), bits % (1 << 52))
+  if exponent <= 0 { fraction } else { ((1 << 52) + fraction) * (1 << (exponent - 1)) }
+}
+
+// Whether the real numbers that begin with the stream's bits from `start` to `end` are just those
+// from one double up to the next. So that double comes up as often as the gap above it is wide.
+pub spec fn is_gap_above(bits: Int, stream: [Bool], start: Int, end: Int) -> Bool {
+  digits = number_at(stream, start, end - start)
+  start <= end <= min(start + 1074, stream.size)
+    and in_tiniest_units(bits) == digits * (1 << (start + 1074 - end))
+    and in_tiniest_units(bits + 1) == (digits + 1) * (1 << (start + 1074 - end))
+}
+
+// Whether the rest of the stream has fewer digits than a double that began with them would.
+pub spec fn is_short_of_a_double(stream: [Bool], start: Int) -> Bool {
+  stream.size < start + 1074 and number_at(stream, start, stream.size - start) < 1 << 52
+}
+
 // The stream's next `count` bits, as they are.
 pub spec fn raw_bits(stream: [Bool], state: State, count: Int) -> Drawn? {
   if state.at + count > stream.size { return none }

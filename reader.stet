@@ -85,24 +85,65 @@ pub inline fn Reader.read_bits(edit self, count: BitCount) -> u64 fails Dry | S.
 // Reads up to and including the next one bit, and returns how many zeros came before it. If `limit`
 // zeros come first, it stops after those.
 pub inline fn Reader.count_zeros(edit self, limit: Size) -> Size fails Dry | S.Failure {
+  spec start = (old self).bits_used()
+
   proved require not @has_failed
   claim fails == @has_failed
+  claim if succeeds {
+    result <= limit and @bits_used() == start + min(result + 1, limit)
+  }
+
+  claim every stream: List<Bool> {
+    if @is_reading(stream) {
+      (old self).is_reading(stream)
+        and if succeeds {
+          number_at(stream, start, @bits_used() - start) == Int(result < limit)
+        } else {
+          stream.size < start + limit and number_at(stream, start, stream.size - start) == 0
+        }
+    }
+  }
 
   var zeros: Size = 0
   loop {
+    invariant zeros <= limit and @bits_used() == start + zeros and not @has_failed
+    invariant every stream: List<Bool> {
+      if @is_reading(stream) {
+        (old self).is_reading(stream) and number_at(stream, start, zeros) == 0
+      }
+    }
+
     run = min(@buffer.leading_zeros(), @buffered)
     if run >= limit - zeros {
       _ = @read_buffered(limit - zeros)
+      prove every stream: List<Bool> {
+        if @is_reading(stream) { number_at(stream, start, limit) == 0 }
+      } by {
+        number_splits(stream, start, zeros, limit - zeros)
+      }
+
       return limit
     }
 
     if run < @buffered {
       _ = @read_buffered(run + 1)
+      prove every stream: List<Bool> {
+        if @is_reading(stream) { number_at(stream, start, zeros + run + 1) == 1 }
+      } by {
+        number_splits(stream, start, zeros, run + 1)
+      }
+
       return zeros + run
     }
 
     zeros += run
     _ = @read_buffered(run)
+    prove every stream: List<Bool> {
+      if @is_reading(stream) { number_at(stream, start, zeros) == 0 }
+    } by {
+      number_splits(stream, start, zeros - run, run)
+    }
+
     @fetch()
   }
 }
@@ -132,7 +173,7 @@ inline fn Reader.read_buffered(edit self, count: BitCount) -> u64 {
   spec start = (old self).bits_used()
 
   require count <= @buffered
-  claim result < 1 << count
+  claim result < 1 << count and result == shift_right(old @buffer, 64 - count)
   claim @has_taken(count, since: old self)
   claim every stream: List<Bool> {
     if @is_reading(stream) { result == number_at(stream, start, count) }
