@@ -9,7 +9,7 @@
 2. I never get an impossible outcome: one of zero weight, an integer at or above its limit, or a float outside [0, 1).
 3. The same bits always give me the same draws, however my source hands them over.
 4. If my source runs dry I get an error, and never an answer that's made from padding or from reused bits.
-5. My bits aren't wasted: a lone draw reads few, and a long run reads hardly more than its outcomes' information.
+5. My bits aren't wasted: a lone draw reads few, and a long run reads hardly more than its outcomes' information. README.md says how much more, which grows with the size of a table of weights.
 6. Every double in [0, 1) can come up, down to the tiniest.
 
 ## Other rules

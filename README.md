@@ -34,7 +34,19 @@ A source is a `ByteSource`, a seeded `random.new(seed)`, or any type of yours th
 If the source ends before a draw is settled, the draw fails with `Dry`. A failure of the source's own is passed on. After either, every draw from that sampler fails with `Dry`. Some outcomes need more bits than others, so trying a cut-off event, choice or float again would favor the quick ones, and so would dropping it and keeping the rest. Give the sampler enough bits for all of your draws, and have a source wait if its bits are only late.
 
 ## Bits and speed
-A sampler's first event or choice stops at the first bit that settles it, so an event takes 2 bits on average at most, however long its odds are. Later draws also keep a reserve, which grows slowly to at most 63 bits. In all, 100,000 draws use under 150 bits more than their outcomes' information.
+A sampler's first event or choice stops at the first bit that settles it, so an event takes 2 bits on average at most, however long its odds are. Later draws also keep a reserve, which grows slowly to at most 63 bits.
+
+A long run uses a little more than its outcomes' information. How much more depends on the bits, so these are measurements and not limits. They're for 100,000 draws, from each of the seeds 1 to 1,000.
+
+| Draw | Extra bits in all: median | Most |
+|-|-:|-:|
+| `below`, with limits from 3 to 10^18 | 21 to 35 | 88 |
+| `chance(1, 3)` or `chance(1, 1000)` | 98 | 192 |
+| `choose` from 1, 2, 3 and 4 | 123 | 229 |
+| `choose` from 1,000 equal weights | 271 | 419 |
+| `choose` from a million equal weights | 5,561 | 6,020 |
+
+Every run with n weights stayed under 300 + 6√n. A large table costs more because a sampler's early choices take too few digits at once to settle them, and so save nothing.
 
 These times include a seeded generator, on a 2.1 GHz Xeon. `stet build bench/main.stet -o tmp/bench && tmp/bench` measures yours.
 

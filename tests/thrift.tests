@@ -61,7 +61,8 @@ test "32 bytes, which could hold 99 dice, give more than 92 on average" {
 
 type Kind = die | rare_event | choice | wide
 
-test "100,000 draws use under 150 bits more than their outcomes' information" {
+// The excess depends on the bits, so this pins one seed. Others go up to about 230 (README.md).
+test "for one seed, 100,000 small draws use under 150 bits more than their outcomes' information" {
   kinds: List<Kind> =
     each([Kind.die].list(), [Kind.rare_event].list(), [Kind.choice].list(), Kind.all.list())
   shares: List<Int> = [70, 0, 20, 9, 1]
@@ -83,4 +84,29 @@ test "100,000 draws use under 150 bits more than their outcomes' information" {
   }
 
   expect 0.0 <= F64(sampler.bits_used()) - information < 150.0
+}
+
+// Returns how many more bits 100,000 choices use than the information in their outcomes.
+fn excess_of_choices(shares: [Int], seed: u64) -> F64 {
+  weights = Weights.new(shares)
+  total = F64(shares.sum())
+  var sampler = Sampler.new(random.new(seed)), information = 0.0
+  for _ in 0..100_000 {
+    information += surprise(F64(shares[sampler.choose(weights)]) / total)
+  }
+
+  F64(sampler.bits_used()) - information
+}
+
+// Until it has made about √n draws, a sampler's first digits are too few to settle a choice among n
+// weights. Those choices read on a bit at a time, and save nothing.
+test "100,000 choices among n weights use under 300 + 6√n bits more than their information" {
+  count = each(4, 100, 1000, 10_000, 100_000, 1_000_000)
+  shares = each(
+    List.filled(count, 1),
+    List.filled_by(count, at => at + 1),
+    List.filled_by(count, at => 1_000_000_000_000 / (at + 1)),
+  )
+
+  expect 0.0 <= excess_of_choices(shares, seed: 1) < 300.0 + 6.0 * F64(count).sqrt()
 }
