@@ -23,10 +23,12 @@ pub inline fn Boundary.of(part: u64, whole: u64) -> Boundary {
 }
 
 pub fn Boundary.of_big(part: Nat, whole: Nat) -> Boundary {
+  proved require part.value() <= whole.value(), whole.value() > 0
   claim result.stands_for(part.value(), whole.value())
 
-  division = part.shl(kept_digits).long_div_rem(whole) else panic("the whole isn't zero")
-  quotient = division.quotient.to_u64() else panic("the part is no more than the whole")
+  division = part.shl(kept_digits).long_div_rem(whole) else never
+  prove division.quotient.value() + Int(not division.remainder.is_zero()) <= 1 << kept_digits
+  quotient = division.quotient.to_u64() else never
   Boundary { digits: 2 * quotient + u64(Int(not division.remainder.is_zero())) }
 }
 

@@ -132,12 +132,12 @@ pub fn Sampler.below_big(edit self, limit: Nat) -> Nat fails Dry | S.Failure {
   }
 
   @reader.check_usable()
-  largest = limit.checked_sub(Nat.from_u64(1)) else panic("the limit isn't zero")
+  largest = limit.checked_sub(Nat.from_u64(1)) else never
   low_width = largest.bit_length() - max_width
-  largest_high = largest.shr(low_width).to_u64() else panic("only max_width bits are left")
   prove low_width == model.low_width(limit.value())
   proof power_is_shift(low_width)
-  prove largest_high + 1 == high_limit(limit.value())
+  prove largest.value() / (1 << low_width) + 1 == high_limit(limit.value())
+  largest_high = largest.shr(low_width).to_u64() else never
   loop {
     invariant not @reader.has_failed
     invariant every stream: List<Bool> {

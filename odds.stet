@@ -58,8 +58,9 @@ pub inline fn decide<S: Source>(
 }
 
 fn two_weights(numerator: Nat, denominator: Nat) -> Weights {
+  proved require 0 < numerator.value() < denominator.value()
   claim result.values() == [numerator.value(), denominator.value() - numerator.value()]
 
-  against = denominator.checked_sub(numerator) else panic("the probability is at most 1")
-  Weights.from_big([numerator, against]) catch _ { panic("the denominator isn't zero") }
+  against = denominator.checked_sub(numerator) else never
+  Weights.from_big([numerator, against]) catch _ { never }
 }

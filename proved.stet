@@ -1,6 +1,10 @@
 // A generic function is proved only for the types that it's used with. So this file makes every
 // draw from a source that can behave as any other would.
 
+// The claims are about calls that come back, so a draw that panicked on some bits could meet them
+// all and still be biased. This line has every index and sum in the package proved safe.
+must only panic explicitly
+
 import big { Nat }
 import ./fairdraw { Chunk, Sampler, Source, Weights }
 
@@ -18,9 +22,19 @@ pub AnySource is Source {
   }
 }
 
-pub fn draw_each(take source: AnySource, a: Int, b: Int, big_a: Nat, big_b: Nat, weights: Weights) {
+pub fn draw_each(
+  take source: AnySource,
+  count: Int,
+  a: Int,
+  b: Int,
+  big_a: Nat,
+  big_b: Nat,
+  weights: Weights,
+) {
+  require 0 <= count <= 64, 0 <= a <= b, b >= 1, not big_b.is_zero()
+
   var sampler = Sampler.new(source)
-  _ = sampler.bits(a)
+  _ = sampler.bits(count)
   _ = sampler.below(b)
   _ = sampler.below_big(big_b)
   _ = sampler.chance(a, b)

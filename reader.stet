@@ -218,7 +218,7 @@ inline fn Reader.fetch(edit self) fails Dry | S.Failure {
   @received = proof_only(@received + digits_of(chunk.bits, chunk.count))
   @buffer = chunk.bits <<% (64 - chunk.count)
   @buffered = chunk.count
-  @fetched += chunk.count
+  @fetched = @fetched.checked_add(chunk.count) else panic("a sampler can count only 2^63 bits")
 }
 
 // Unlike the operators, these two can shift by a whole word.

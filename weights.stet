@@ -39,6 +39,7 @@ pub type Weights {
   claim are_weights(@exact.values()) and are_running_sums(@boundaries, @exact.values())
   claim @width == bit_size(@exact.values().size - 1)
   claim @certain == @exact.values().find(@exact.values().sum())
+  claim @guide.size == 1 << @guide_depth
   claim every cell, outcome in @guide { starts_by(@boundaries, outcome, cell, @guide_depth) }
 
 // Running totals would be quicker to search, but one huge weight would make them all huge.
@@ -56,7 +57,7 @@ pub fn Weights.new(weights: [Int]) -> Weights fails BadWeights {
   for at, weight in weights {
     invariant total == weights[..at].sum()
 
-    total = total.checked_add(u64(weight)) else return Weights.from_big(weights.map(to_nat))
+    total = total.checked_add(u64(weight)) else return Weights.from_big(to_nats(weights))
   }
 
   if total == 0 { fail :all_zero }
@@ -124,6 +125,7 @@ fn prepare(take exact: Exact, take boundaries: List<Boundary>, certain: Size?) -
 
 // Returns the outcome that a cell starts in, or one a little before it.
 inline fn Weights.guess(self, cell: u64, depth: Depth) -> Size {
+  proved require cell < 1 << depth
   claim starts_by(@boundaries, result, cell, depth)
 
   @guide[(cell << (kept_digits - depth)) >> (kept_digits - @guide_depth)]
@@ -131,7 +133,8 @@ inline fn Weights.guess(self, cell: u64, depth: Depth) -> Size {
 
 // Returns the outcome that a cell starts in, given that it's no earlier than `from`.
 inline fn outcome_at(boundaries: [Boundary], from: Size, cell: u64, depth: Depth) -> Size {
-  proved require starts_by(boundaries, from, cell, depth)
+  proved require starts_by(boundaries, from, cell, depth), cell < 1 << depth
+  proved require boundaries[boundaries.size - 1].stands_for(1, 1)
   claim starts_by(boundaries, result, cell, depth) and result + 1 < boundaries.size
   claim cell < boundaries[result + 1].first_cell_above(depth)
 
@@ -179,7 +182,8 @@ pub fn walk_on<S: Source>(
 ) -> Size fails Dry | S.Failure {
   spec at = (old reader).bits_used()
 
-  proved require not reader.has_failed, holder(weights.values(), start, start_depth) is none
+  proved require not reader.has_failed
+  proved require start < 1 << start_depth, holder(weights.values(), start, start_depth) is none
   claim fails == reader.has_failed
   claim if succeeds { is_possible(weights.values(), result) }
   claim every stream: List<Bool> {
@@ -193,7 +197,7 @@ pub fn walk_on<S: Source>(
   var cell = start, outcome = weights.guess(start, start_depth)
   for depth in start_depth + 1..=kept_digits {
     invariant not reader.has_failed and holder(weights.values(), cell, depth - 1) is none
-    invariant starts_by(weights.boundaries, outcome, cell, depth - 1)
+    invariant cell < 1 << (depth - 1) and starts_by(weights.boundaries, outcome, cell, depth - 1)
     invariant every stream: List<Bool> {
       if reader.is_reading(stream) {
         (old reader).is_reading(stream)
@@ -209,7 +213,7 @@ pub fn walk_on<S: Source>(
   }
 
   match weights.exact {
-    :small(small) => walk_exactly(small.map(to_nat), cell, edit reader)
+    :small(small) => walk_exactly(to_nats(small), cell, edit reader)
     :large(large) => walk_exactly(large, cell, edit reader)
   }
 }
@@ -221,7 +225,7 @@ fn walk_exactly<S: Source>(weights: [Nat], cell: u64, edit reader: Reader<S>) ->
   spec values = values_of(weights)
   spec at = (old reader).bits_used()
 
-  proved require not reader.has_failed, are_weights(values)
+  proved require not reader.has_failed, are_weights(values), cell < 1 << kept_digits
   claim fails == reader.has_failed
   claim if succeeds { is_possible(values, result) }
   claim every stream: List<Bool> {
@@ -235,12 +239,13 @@ fn walk_exactly<S: Source>(weights: [Nat], cell: u64, edit reader: Reader<S>) ->
   // Lengths are scaled so that a cell is always `total` long. `gap` is the distance from the start
   // of the cell to the end of the outcome's interval.
   total = sum_of(weights).to_integer()
-  var outcome = 0, depth = kept_digits
+  var outcome = 0, depth: Size = kept_digits
   var gap = weights[0].shl(depth).to_integer().sub(total.mul_int(Int(cell)))
   spec var long_cell: Int = cell
   proof power_is_shift(depth)
   loop {
-    invariant outcome < weights.size and depth >= 0 and not reader.has_failed
+    invariant outcome < weights.size and not reader.has_failed
+    invariant 0 <= long_cell < 1 << depth
     invariant start_of(values, outcome, depth) <= long_cell * values.sum()
     invariant gap.value() == start_of(values, outcome + 1, depth) - long_cell * values.sum()
     invariant every stream: List<Bool> {
@@ -257,6 +262,7 @@ fn walk_exactly<S: Source>(weights: [Nat], cell: u64, edit reader: Reader<S>) ->
       invariant start_of(values, outcome, depth) <= long_cell * values.sum()
       invariant gap.value() == start_of(values, outcome + 1, depth) - long_cell * values.sum()
 
+      prove long_cell * values.sum() < start_of(values, values.size, depth)
       outcome += 1
       gap = gap.add(weights[outcome].shl(depth).to_integer())
     }
@@ -264,7 +270,7 @@ fn walk_exactly<S: Source>(weights: [Nat], cell: u64, edit reader: Reader<S>) ->
     proof only_one_can_hold(values, outcome, long_cell, depth)
     if gap.compare(total) >= 0 { return outcome }
 
-    depth += 1
+    depth = Size.of(depth + 1) else panic("a draw can follow only 2^56 digits")
     gap = gap.shl(1)
     bit = reader.read_bits(1)
     if bit == 1 { gap = gap.sub(total) }
@@ -281,7 +287,19 @@ fn sum_of(weights: [Nat]) -> Nat {
   sum
 }
 
-fn to_nat(weight: Int) -> Nat { Nat.from_u64(u64(weight)) }
+fn to_nats(weights: [Int]) -> List<Nat> {
+  proved require every weight in weights { weight >= 0 }
+  claim values_of(result) == weights
+
+  var nats = List<Nat>()
+  for at, weight in weights {
+    invariant values_of(nats) == weights[..at]
+
+    nats.push(Nat.from_u64(u64(weight)))
+  }
+
+  nats
+}
 
 // The claims above are written in terms of these definitions.
 
