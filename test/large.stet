@@ -22,6 +22,21 @@ fn dice_are_even_and_cheap() -> Bool {
   chi_squared < 75.0 and F64(sampler.bits_used()) < 10_800_000.0 * F64(6).log2() + 150.0
 }
 
+// Half of the floats are below 1/2, a quarter below 1/4 and so on, and half end in a one.
+fn floats_are_even_at_every_scale() -> Bool {
+  var sampler = Sampler.new(random.new(4)), counts = [0; 12], odd = 0
+  for _ in 0..1 << 23 {
+    drawn = sampler.float()
+    odd += Int(drawn.bits() & 1)
+    for scale in 0..12 { counts[scale] += Int(drawn * F64(2 << scale) < 1.0) }
+  }
+
+  is_near(odd, 1 << 22) and every scale in 0..12 { is_near(counts[scale], 1 << (22 - scale)) }
+}
+
+// That's four standard deviations or more.
+fn is_near(count: Int, expected: Int) -> Bool { (count - expected).pow(2) < 16 * expected }
+
 fn huge_limit_takes_its_own_length() -> Bool {
   limit = nat(3).shl(100_000_000)
   var sampler = Sampler.new(random.new(2))
@@ -61,6 +76,7 @@ fn endless_tie_runs_dry() -> Bool {
 
 fn main() {
   confirm("ten million dice", dice_are_even_and_cheap)
+  confirm("eight million floats", floats_are_even_at_every_scale)
   confirm("a limit of 100 million bits", huge_limit_takes_its_own_length)
   confirm("odds of 100 million bits", huge_odds_take_a_few_bits)
   confirm("a million weights of 950 bits", million_weights_keep_their_shares)
