@@ -27,7 +27,6 @@ pub fn Boundary.of_big(part: Nat, whole: Nat) -> Boundary {
   claim result.stands_for(part.value(), whole.value())
 
   division = part.shl(kept_digits).long_div_rem(whole) else never
-  prove division.quotient.value() + Int(not division.remainder.is_zero()) <= 1 << kept_digits
   quotient = division.quotient.to_u64() else never
   Boundary { digits: 2 * quotient + u64(Int(not division.remainder.is_zero())) }
 }

@@ -6,7 +6,7 @@ import big { Nat, limbs_value }
 import ./boundary { Boundary }
 import ./model {
   Drawn, State, choice, event, high_limit, integer, is_gap_above, is_short_of_a_double,
-  narrow_integer, raw_bits, wide_integer,
+  narrow_integer, wide_integer,
 }
 import ./odds { decide }
 import ./pool { Pool, max_width }
@@ -192,10 +192,7 @@ fn Sampler.append_bits(edit self, high: u64, count: Size) -> Nat fails Dry | S.F
       }
     }
 
-    spec above = limbs[at + 1..]
     limbs[at] = @reader.read_bits(64)
-    prove limbs[at..][1..] == above
-    prove limbs_value(limbs[at..]) == limbs_value(above) * (1 << 64) + limbs[at]
     prove every stream: List<Bool> {
       followed_by(high, stream, start, count - 64 * at) == followed_by(
         followed_by(high, stream, start, count - 64 * at - 64),
@@ -208,11 +205,7 @@ fn Sampler.append_bits(edit self, high: u64, count: Size) -> Nat fails Dry | S.F
     }
   }
 
-  prove limbs[0..] == limbs
-  spec number = limbs_value(limbs)
   while limbs.last() == 0 {
-    invariant limbs_value(limbs) == number
-
     proof big.prefix_value_step(limbs, limbs.size - 1)
     _ = limbs.pop()
   }
@@ -235,7 +228,6 @@ inline fn Sampler.below_narrow(edit self, limit: u64) -> u64 fails Dry | S.Failu
 
   proof width_is_size(limit - 1)
   prove limit.is_power_of_two() == (limit == 1 << (limit - 1).bit_width())
-  prove if limit.is_power_of_two() { limit.trailing_zeros() == (limit - 1).bit_width() }
 
   // A power of two leaves nothing over, so it has no need of the pool or its reserve.
   if limit.is_power_of_two() { return @reader.read_bits(limit.trailing_zeros()) }
@@ -346,7 +338,6 @@ pub fn Sampler.float(edit self) -> F64 fails Dry | S.Failure {
   fraction = @reader.read_bits(fraction_bits)
   bits = (u64(subnormal_zeros - zeros) << fraction_bits) | fraction
   prove bits == (1022 - zeros) * (1 << 52) + fraction
-  prove F64.from_bits(bits).bits() == bits
   prove every stream: List<Bool> {
     if @reader.is_reading(stream) { is_gap_above(bits, stream, start, @bits_used()) }
   } by {
@@ -372,9 +363,7 @@ proof fn spans_two_limbs(limbs: [u64], high: u64, low: u64, count: Int) {
   require limbs[1] == if count > 0 { high >> (64 - count) } else { 0 }
   claim limbs_value(limbs) == high * (1 << count) + low
 
-  prove limbs_value(limbs) == limbs[1] * (1 << 64) + limbs[0] by { unfold limbs_value(limbs) 3 }
-
-  cases count
+  prove limbs_value(limbs) == limbs[1] * (1 << 64) + limbs[0]
 }
 
 proof fn digits_make_a_double(stream: [Bool], start: Int, zeros: Int, fraction: Int) {
@@ -388,13 +377,6 @@ proof fn digits_make_a_double(stream: [Bool], start: Int, zeros: Int, fraction: 
   claim is_gap_above(bits, stream, start, start + lead + 52)
 
   number_splits(stream, start, lead, 52)
-  prove bits / (1 << 52) == 1022 - zeros and bits % (1 << 52) == fraction
-  if fraction + 1 == 1 << 52 {
-    prove (bits + 1) / (1 << 52) == 1023 - zeros and (bits + 1) % (1 << 52) == 0
-    if zeros < 1022 { shift_of_sum(1021 - zeros, 1) }
-  } else {
-    prove (bits + 1) / (1 << 52) == 1022 - zeros and (bits + 1) % (1 << 52) == fraction + 1
-  }
 }
 
 proof fn short_fraction_is_short(stream: [Bool], start: Int, zeros: Int) {

@@ -40,8 +40,6 @@ pub proof fn cases_are_numbered_once(
 
   if end > state.at {
     cases_are_numbered_once(stream, state, other_stream, other_value, end - 1)
-    follows_in_two(state.value, stream, state.at, end - 1 - state.at, 1)
-    follows_in_two(other_value, other_stream, state.at, end - 1 - state.at, 1)
   }
 }
 
@@ -95,14 +93,10 @@ pub proof fn few_tries_start_again(range: Int, limit: Int, reserve: Int) {
   count = bits_to_add(range, limit, reserve)
   size_bounds(range)
   size_bounds(limit - 1)
-  big.bit_size_is_monotonic(limit - 1, (1 << 39) - 1)
-  prove width <= 39
   shift_of_sum(bit_size(range) - 1, count)
   shift_of_sum(width, reserve)
   shift_of_sum(width + reserve, bit_size(range) - 1 + count - width - reserve)
   prove full >= 1 << (bit_size(range) - 1 + count)
-  prove full >= (1 << width) * (1 << reserve)
-  prove full >= limit * (1 << reserve)
 }
 
 // A try at a wide integer is uniform on a range that includes every answer, and is barely longer.
@@ -160,15 +154,8 @@ pub proof fn cells_match_the_weight(weights: [Int], outcome: Int, depth: Int) {
     <= weights[outcome] * (1 << depth)
     < (end - first + 2) * weights.sum()
 
-  prove weights[..outcome + 1].sum() == weights[..outcome].sum() + weights[outcome]
-  prove start_of(weights, outcome + 1, depth)
-    == start_of(weights, outcome, depth) + weights[outcome] * (1 << depth)
   intervals_are_in_order(weights, outcome, outcome + 1, depth)
   intervals_are_in_order(weights, outcome + 1, weights.size, depth)
-  held_cells_are_a_run(weights, outcome, first, depth)
-  held_cells_are_a_run(weights, outcome, first - 1, depth)
-  held_cells_are_a_run(weights, outcome, end, depth)
-  held_cells_are_a_run(weights, outcome, end - 1, depth)
 }
 
 // What a choice saves is one-to-one too. If its first digits settle it, the new value numbers each
@@ -228,10 +215,7 @@ proof fn walk_follows_its_cell(
 
   holder_holds(weights, outcome, cell, depth)
   if holder(weights, cell, depth) is some(answer) {
-    holder_holds(weights, answer, cell, depth)
     parts_are_held(weights, answer, cell, depth, unread, number_at(stream, at, unread))
-    holder_holds(weights, answer, last_cell, depth + unread)
-    holder_holds(weights, outcome, last_cell, depth + unread)
   } else if unread > 0 {
     walk_follows_its_cell(
       stream,
@@ -255,9 +239,6 @@ proof fn parts_are_held(weights: [Int], outcome: Int, cell: Int, depth: Int, mor
   prove start_of(weights, outcome, depth + more) == start_of(weights, outcome, depth) * scale
   prove start_of(weights, outcome + 1, depth + more)
     == start_of(weights, outcome + 1, depth) * scale
-  prove start_of(weights, outcome, depth) * scale <= cell * total * scale
-  prove (cell + 1) * total * scale <= start_of(weights, outcome + 1, depth) * scale
-  prove 0 <= part * total and (part + 1) * total <= scale * total
 }
 
 // Where a state stands once a try has added its bits.
@@ -294,9 +275,7 @@ proof fn try_keeps_order(stream: [Bool], state: State, limit: Int, reserve: Int,
   later = 1 << (end - full.at)
   whole_runs = full.range - next.range
   follows_in_two(state.value, stream, state.at, full.at - state.at, end - full.at)
-  shift_of_sum(full.at - state.at, end - full.at)
   prove 0 <= full.value < full.range
-  prove case_count(state, end) == full.range * later
   prove settled == whole_runs * later
   prove case_number(stream, state, end)
     == full.value * later + number_at(stream, full.at, end - full.at)
@@ -330,13 +309,9 @@ proof fn outcome_has_a_case(
   claim 0 <= its_case < case_count(state, end)
 
   full = filled(stream, state, limit, reserve)
-  unfold tries(stream, state, limit, reserve)
   try_keeps_order(stream, state, limit, reserve, end)
   if full.value / limit >= full.range / limit {
     outcome_has_a_case(stream, restarted(full, limit), limit, reserve, drawn, answer, value_left)
-  } else {
-    prove end == full.at and its_case == value_left * limit + answer
-    prove (value_left + 1) * limit <= full.range
   }
 }
 
@@ -370,20 +345,13 @@ proof fn no_other_case(
 
   full = filled(stream, state, limit, reserve)
   other_full = filled(other_stream, other, limit, reserve)
-  unfold tries(stream, state, limit, reserve)
-  unfold tries(other_stream, other, limit, reserve)
   try_keeps_order(stream, state, limit, reserve, end)
   try_keeps_order(other_stream, other, limit, reserve, end)
   if full.value / limit < full.range / limit {
-    prove end == full.at and its_case == value_left * limit + answer
     big.division_is_unique(its_case, limit, value_left, answer)
-    if other_full.value / limit >= full.range / limit {
-      prove tries(other_stream, other, limit, reserve) != outcome
-    }
   } else {
     next = restarted(full, limit)
     outcome_has_a_case(stream, next, limit, reserve, drawn, answer, value_left)
-    prove end > full.at
     if other_full.value / limit >= full.range / limit {
       no_other_case(
         stream,

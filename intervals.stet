@@ -6,8 +6,6 @@ import ./model { are_weights, end_cell, first_cell, holder, holds, start_of }
 pub proof fn intervals_are_in_order(weights: [Int], earlier: Int, later: Int, depth: Int) {
   require are_weights(weights), 0 <= earlier <= later <= weights.size, depth >= 0
   claim 0 <= start_of(weights, earlier, depth) <= start_of(weights, later, depth)
-
-  prove 0 <= weights[..earlier].sum() <= weights[..later].sum()
 }
 
 // No outcome can hold a cell but the one that it starts in.
@@ -19,22 +17,14 @@ pub proof fn only_one_can_hold(weights: [Int], outcome: Int, cell: Int, depth: I
   claim holder(weights, cell, depth)
     == if holds(weights, outcome, cell, depth) { some(outcome) } else { none }
 
-  prove every other in 0..outcome { not holds(weights, other, cell, depth) } by {
-    intervals_are_in_order(weights, other + 1, outcome, depth)
-  }
-
-  prove every other in outcome + 1..weights.size { not holds(weights, other, cell, depth) } by {
-    intervals_are_in_order(weights, outcome + 1, other, depth)
-  }
-
-  unfold holder(weights, cell, depth)
+  prove every other in 0..outcome { not holds(weights, other, cell, depth) }
+  prove every other in outcome + 1..weights.size { not holds(weights, other, cell, depth) }
 }
 
 pub proof fn holder_holds(weights: [Int], outcome: Int, cell: Int, depth: Int) {
   require are_weights(weights), depth >= 0
   claim (holder(weights, cell, depth) == outcome) == holds(weights, outcome, cell, depth)
 
-  unfold holder(weights, cell, depth)
   if holds(weights, outcome, cell, depth) { only_one_can_hold(weights, outcome, cell, depth) }
 }
 
@@ -44,8 +34,6 @@ pub proof fn held_cells_are_a_run(weights: [Int], outcome: Int, cell: Int, depth
     == (start_of(weights, outcome, depth) <= cell * weights.sum())
   claim (cell < end_cell(weights, outcome, depth))
     == ((cell + 1) * weights.sum() <= start_of(weights, outcome + 1, depth))
-
-  intervals_are_in_order(weights, outcome, outcome + 1, depth)
 }
 
 // The kept digits of an outcome's two boundaries place a cell just as the exact weights do.
@@ -71,7 +59,6 @@ pub proof fn boundaries_place_cell(
   claim after_last <= 1 << depth
 
   (before, through, total) = (weights[..outcome].sum(), weights[..outcome + 1].sum(), weights.sum())
-  prove 0 <= before <= through
   nothing_is_rounded(start, before, total, cell, depth)
   nothing_is_rounded(end, through, total, cell, depth)
   only_one_can_hold(weights, outcome, cell, depth)
@@ -81,8 +68,6 @@ pub proof fn boundaries_place_cell(
   held_cells_are_a_run(weights, outcome, first - 1, depth)
   nothing_is_rounded(end, through, total, after_last, depth)
   nothing_is_rounded(end, through, total, after_last - 1, depth)
-  held_cells_are_a_run(weights, outcome, after_last, depth)
-  held_cells_are_a_run(weights, outcome, after_last - 1, depth)
 }
 
 // The same for an event, whose two intervals have only one boundary that isn't 0 or 1.
@@ -100,17 +85,12 @@ pub proof fn odds_place_cell(part: Int, whole: Int, boundary: Boundary, cell: In
   claim below <= above <= 1 << depth
 
   prove weights.sum() == whole and are_weights(weights)
-  prove start_of(weights, 0, depth) == 0
   prove start_of(weights, 1, depth) == part * (1 << depth)
   prove start_of(weights, 2, depth) == whole * (1 << depth)
   nothing_is_rounded(boundary, part, whole, cell, depth)
   only_one_can_hold(weights, Int(cell >= above), cell, depth)
   nothing_is_rounded(boundary, part, whole, above, depth)
   nothing_is_rounded(boundary, part, whole, above - 1, depth)
-  held_cells_are_a_run(weights, 1, above, depth)
   held_cells_are_a_run(weights, 1, above - 1, depth)
   nothing_is_rounded(boundary, part, whole, below, depth)
-  nothing_is_rounded(boundary, part, whole, below - 1, depth)
-  held_cells_are_a_run(weights, 0, below, depth)
-  held_cells_are_a_run(weights, 0, below - 1, depth)
 }

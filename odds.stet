@@ -40,8 +40,6 @@ pub inline fn decide<S: Source>(
   below = boundary.cells_below(depth)
   above = boundary.first_cell_above(depth)
   proof odds_place_cell(part, whole, boundary, cell, depth)
-  prove depth == model.first_depth((old pool).state(old reader).draws, 2)
-  prove [part, whole - part].sum() == whole and [part, whole - part].find(whole) is none
   prove (cell -% below < above - below) == (below <= cell < above)
 
   // This is true if below <= cell < above. It's one test, so that it doesn't branch on the answer.

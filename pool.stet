@@ -92,7 +92,6 @@ pub inline fn Pool.draw_digits<S: Source>(edit self, count: Width, edit reader: 
   }
 
   mask = (u64(1) << count) - 1
-  proof width_is_size(mask)
   @draw(count, proof_only(mask + 1), edit reader, number => (number >> count, number & mask))
 }
 
@@ -123,7 +122,6 @@ inline fn Pool.draw<S: Source>(
   reserve = @reserve()
   @draws = min(@draws + 1, max_draws)
   loop {
-    invariant not reader.has_failed
     invariant every stream: List<Bool> {
       if reader.is_reading(stream) {
         (old reader).is_reading(stream)
@@ -133,7 +131,6 @@ inline fn Pool.draw<S: Source>(
 
     spec start = @state(reader)
     spec added = bits_to_add(@range, limit, reserve)
-    proof width_is_size(@range)
     prove added
       == if @range >> (width + reserve) == 0 {
         min(width + 2 * reserve, 63) + 1 - @range.bit_width()
@@ -149,6 +146,8 @@ inline fn Pool.draw<S: Source>(
     (run, place) = divide(@value)
     prove runs == @range / limit and partial == @range % limit
     prove run == @value / limit and place == @value % limit
+
+    // This is why `put_back` has room for as much as the draw took out.
     prove runs * limit <= @range
     prove reader.bits_used() == start.at + added and @range == start.range * (1 << added)
     prove every stream: List<Bool> {

@@ -59,7 +59,6 @@ pub proof fn digits_read_back(before: [Bool], number: Int, count: Int) {
       before.size,
       count - 1,
     )
-    big.division_by_product(number, 2, 1 << (count - 1))
   }
 }
 

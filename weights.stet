@@ -65,6 +65,8 @@ pub fn Weights.new(weights: [Int]) -> Weights fails BadWeights {
   var boundaries: List<Boundary> = [Boundary.of(0, total)], sum: u64 = 0
   for at, weight in weights {
     invariant sum == weights[..at].sum() and boundaries.size == at + 1
+
+    // Each boundary is the share of the weights that come before it.
     invariant every i, boundary in boundaries { boundary.stands_for(weights[..i].sum(), total) }
 
     sum += u64(weight)
@@ -86,9 +88,6 @@ pub fn Weights.from_big(take weights: List<Nat>) -> Weights fails BadWeights {
   var boundaries: List<Boundary> = [Boundary.of(0, 1)], sum = Nat.zero()
   for at, weight in weights {
     invariant sum.value() == values_of(weights)[..at].sum() and boundaries.size == at + 1
-    invariant every i, boundary in boundaries {
-      boundary.stands_for(values_of(weights)[..i].sum(), total.value())
-    }
 
     sum = sum.add(weight)
     boundaries.push(Boundary.of_big(sum, total))
@@ -292,11 +291,7 @@ fn to_nats(weights: [Int]) -> List<Nat> {
   claim values_of(result) == weights
 
   var nats = List<Nat>()
-  for at, weight in weights {
-    invariant values_of(nats) == weights[..at]
-
-    nats.push(Nat.from_u64(u64(weight)))
-  }
+  for weight in weights { nats.push(Nat.from_u64(u64(weight))) }
 
   nats
 }
