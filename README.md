@@ -61,16 +61,30 @@ These times include a seeded generator, on a 2.1 GHz Xeon. `stet build bench/mai
 | `float()` | 6 | 54 |
 
 ## What's proved
-- An integer is at least 0 and below its limit, and a float is in [0, 1).
-- A choice is the index of a weight that isn't zero. Odds of 0 never come true, and odds of 1 never come false.
-- Weights are refused exactly when one is negative or all are zero.
-- The 62 digits that are kept of a fraction compare with any string of up to 62 bits just as the exact fraction would. That a draw uses the right fractions is only tested.
+These hold at every size and every stage of a run, for a source that gives any chunks at all and may end or fail at any point (proved.stet).
 
-These cover the calls that return an answer, for a source that gives any chunks at all and may end or fail at any point (proved.stet). That a draw does answer is only tested. Overflow and indexes are checked at run time wherever they aren't proved.
+**A draw depends on the bits alone.** model.stet says what each draw gives, as arithmetic on one list of bits. The sampler gives just that answer, takes just those bits and saves just that leftover, however the source cuts them up. It fails just when the source ends or fails before the bits settle the draw. After that every draw fails with `Dry`, and the source isn't asked again.
 
-## What's only tested
-- **Exact probabilities.** Small draws, alone and in sequence, are run on every string of bits to a depth of 26 to 60, and no outcome may exceed its share. Large numbers and long runs are compared with a plain version (tests/plain.tests). Floats are compared with their digits at every exponent.
+**Each step of a draw is exact** (fairness.stet), given fair bits and a saved value that's uniform.
+- An integer from the pool is one-to-one: each answer, with each leftover, comes from exactly one saved value and string of bits. So the answers are equally likely, and the leftover is still uniform. Each try settles more than half of its cases.
+- Of the 2^n strings of n digits that a choice or an event could follow, an outcome gets no more than its exact share, and falls short by fewer than two strings. What it saves is one-to-one too, and always fits in the pool.
+- The tries at a limit above 2^39 cover every answer, and overshoot less than once in 2^38.
+- A float is the stream's bits as a real number, rounded down to a double. It takes just the bits that settle that, so its probability is the gap to the next double.
+
+**Nothing impossible comes up.** An integer is at least 0 and below its limit, and a float is in [0, 1). A choice is the index of a weight that isn't zero. Odds of 0 never come true, odds of 1 never come false, and odds above 1 never get an answer. Weights are refused exactly when one is negative or all are zero.
+
+**No index or sum in the package can go out of range,** so unlucky bits can't cause a panic, short of using 2^63 of them in all or 2^56 in one draw. Those two counts, and a caller's arguments, are checked at run time.
+
+### Where the proofs stop
+- They count cases. The last step, from those counts to the probabilities of a whole run, is an argument on paper: each draw leaves the uniform value that the next one needs, a power of two takes its bits as they are, and a wide integer is the first try that's below its limit.
+- They're about draws that end. That the code can't loop forever without reading is only tested.
+- They start from a record of the chunks that the source handed over, which `Reader.fetch` keeps. That it records each chunk, and gives up only when the source does, is only tested. So are the bits that `ByteSource` and a seeded generator hand over.
+- They assume the claims of Stet's `big` package and standard library, and that memory doesn't run out. Nothing can show that your source is fair.
+
+## What's tested
+- **Exact probabilities, from end to end.** Small draws, alone and in sequence, are run on every string of bits to a depth of 26 to 60, and no outcome may exceed its share. Pools with reserves of 3 to 13 bits are run on every saved value too, and what they keep has to be uniform (pool.tests). Large numbers and long runs are compared with a plain version (tests/plain.tests). Floats are compared with their digits at every exponent.
 - **The same bits give the same draws,** however the source cuts them up. One seed's draws are pinned.
-- **A dry source is an error,** at exactly the draw where the plain version runs out, and at every draw after it.
-- **The number of bits used** (tests/thrift.tests).
-- **Size.** test/large.stet tries limits and odds of 100 million bits, a million weights and ten million dice.
+- **A dry source is an error,** at exactly the draw where the plain version runs out. Every kind of draw still fails when the source works again.
+- **A caller's mistakes panic** (tests/mistakes.tests).
+- **The number of bits used,** which no proof limits. tests/thrift.tests tries lone draws, and long runs from one seed with tables of up to a million weights.
+- **Size.** test/large.stet tries limits and odds of 100 million bits, a million weights, ten million dice and eight million floats.
