@@ -88,3 +88,4 @@ These hold at every size and every stage of a run, for a source that gives any c
 - **A caller's mistakes panic** (tests/mistakes.tests).
 - **The number of bits used,** which no proof limits. tests/thrift.tests tries lone draws, and long runs from one seed with tables of up to a million weights.
 - **Size.** test/large.stet tries limits and odds of 100 million bits, a million weights, ten million dice and eight million floats.
+- **Importing.** test/importer.sh runs the example above in a new program, which doesn't have to prove any of this again.

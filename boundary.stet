@@ -22,7 +22,7 @@ pub inline fn Boundary.of(part: u64, whole: u64) -> Boundary {
   Boundary { digits: 2 * quotient + u64(Int(remainder != 0)) }
 }
 
-pub fn Boundary.of_big(part: Nat, whole: Nat) -> Boundary {
+internal fn Boundary.of_big(part: Nat, whole: Nat) -> Boundary {
   proved require part.value() <= whole.value(), whole.value() > 0
   claim result.stands_for(part.value(), whole.value())
 

@@ -132,7 +132,14 @@ pub spec fn bits_to_add(range: Int, limit: Int, reserve: Int) -> Int {
   claim result <= 64
 
   width = bit_size(limit - 1)
-  proof if range < limit { big.bit_size_is_monotonic(max(range, 0), limit - 1) }
+
+  // A limit has at most 39 digits, and a range with more digits than it is above it.
+  proof {
+    size_bounds(limit - 1)
+    prove width <= 39
+    big.bit_size_is_monotonic(range, limit - 1)
+  }
+
   if bit_size(range) > width + reserve { return 0 }
   min(width + 2 * reserve, 63) + 1 - bit_size(range)
 }

@@ -12,7 +12,7 @@ import ./weights { Weights, walk_on }
 
 // Returns whether the event happens. Its probability is `boundary`, which is strictly between 0
 // and 1. `fraction` gives that as an exact numerator and denominator, and is seldom called.
-pub inline fn decide<S: Source>(
+internal inline fn decide<S: Source>(
   boundary: Boundary,
   edit pool: Pool,
   edit reader: Reader<S>,

@@ -42,7 +42,7 @@ pub spec fn Pool.has_room(self, range: Int) -> Bool { @range * range <= u64.max_
 inline fn Pool.reserve(self) -> Reserve { @draws.bit_width() }
 
 // Takes out a uniform number below `limit`, and keeps the rest.
-pub inline fn Pool.draw_below<S: Source>(edit self, limit: u64, edit reader: Reader<S>) -> u64
+internal inline fn Pool.draw_below<S: Source>(edit self, limit: u64, edit reader: Reader<S>) -> u64
     fails Dry | S.Failure {
   require 1 <= limit <= 1 << max_width
   proved require not reader.has_failed
@@ -78,8 +78,11 @@ pub inline fn Pool.digits_to_draw(self, width: Size) -> Width {
 }
 
 // The same as `draw_below` for a limit of 2^count, but with no division.
-pub inline fn Pool.draw_digits<S: Source>(edit self, count: Width, edit reader: Reader<S>) -> u64
-    fails Dry | S.Failure {
+internal inline fn Pool.draw_digits<S: Source>(
+  edit self,
+  count: Width,
+  edit reader: Reader<S>,
+) -> u64 fails Dry | S.Failure {
   proved require not reader.has_failed
   claim fails == reader.has_failed
   claim if succeeds { result < 1 << count and @has_room(1 << count) }
@@ -165,7 +168,7 @@ inline fn Pool.draw<S: Source>(
 }
 
 // Adds the part of a draw that its answer didn't reveal, which has to be uniform below `range`.
-pub inline fn Pool.put_back(edit self, value: u64, range: u64) {
+internal inline fn Pool.put_back(edit self, value: u64, range: u64) {
   require value < range
   proved require @has_room(range)
   claim never panics

@@ -7,6 +7,7 @@ must only panic explicitly
 
 import big { Nat }
 import ./fairdraw { Chunk, Sampler, Source, Weights }
+import ./fairness
 
 pub data SourceFailure {}
 pub type Reply = chunk(Chunk) | end | failure

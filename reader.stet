@@ -45,7 +45,7 @@ pub inline fn Reader.check_usable(self) fails Dry {
 }
 
 // Returns the next `count` bits, with the first of them highest.
-pub inline fn Reader.read_bits(edit self, count: BitCount) -> u64 fails Dry | S.Failure {
+internal inline fn Reader.read_bits(edit self, count: BitCount) -> u64 fails Dry | S.Failure {
   spec start = (old self).bits_used()
 
   proved require not @has_failed
@@ -84,7 +84,7 @@ pub inline fn Reader.read_bits(edit self, count: BitCount) -> u64 fails Dry | S.
 
 // Reads up to and including the next one bit, and returns how many zeros came before it. If `limit`
 // zeros come first, it stops after those.
-pub inline fn Reader.count_zeros(edit self, limit: Size) -> Size fails Dry | S.Failure {
+internal inline fn Reader.count_zeros(edit self, limit: Size) -> Size fails Dry | S.Failure {
   spec start = (old self).bits_used()
 
   proved require not @has_failed

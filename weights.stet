@@ -144,8 +144,11 @@ inline fn outcome_at(boundaries: [Boundary], from: Size, cell: u64, depth: Depth
 }
 
 // Picks an outcome. Nearly always, one helping of digits from the pool settles it.
-pub inline fn pick<S: Source>(weights: Weights, edit pool: Pool, edit reader: Reader<S>) -> Size
-    fails Dry | S.Failure {
+internal inline fn pick<S: Source>(
+  weights: Weights,
+  edit pool: Pool,
+  edit reader: Reader<S>,
+) -> Size fails Dry | S.Failure {
   proved require not reader.has_failed
   claim fails == reader.has_failed
   claim if succeeds { is_possible(weights.values(), result) }
@@ -173,7 +176,7 @@ pub inline fn pick<S: Source>(weights: Weights, edit pool: Pool, edit reader: Re
 }
 
 // Finishes a draw whose cell has a boundary inside it, by reading one more digit at a time.
-pub fn walk_on<S: Source>(
+internal fn walk_on<S: Source>(
   weights: Weights,
   start: u64,
   start_depth: Depth,

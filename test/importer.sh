@@ -1,0 +1,22 @@
+#!/bin/sh
+# Adds the package to a new program, which then has to run README.md's example without proving any
+# of the package's claims. A `proved require` on a `pub` function would have every importer prove
+# them all, so helpers that have one are `internal`.
+set -eu
+
+package=$PWD
+scratch=$(mktemp -d)
+trap 'rm -rf "$scratch"' EXIT
+
+stet new "$scratch/user" tool empty
+cd "$scratch/user"
+stet add "$package" me/fairdraw
+rm -f src/main.tests
+sed -n '/^```stet$/,/^```$/p' "$package/README.md" | grep -v '^```' > src/main.stet
+stet run src/main.stet
+
+stet prove > report 2>&1 || { cat report; exit 1; }
+if grep '^Proved' report; then
+  echo "an importer has to prove the package's claims"
+  exit 1
+fi
