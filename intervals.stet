@@ -17,17 +17,14 @@ pub proof fn only_one_can_hold(weights: [Int], outcome: Int, cell: Int, depth: I
   claim holder(weights, cell, depth)
     == if holds(weights, outcome, cell, depth) { some(outcome) } else { none }
 
-  // Earlier intervals end by the time that this one starts, and later ones start after the cell
-  // does.
-  prove every other in 0..weights.size {
-    other == outcome or not holds(weights, other, cell, depth)
-  } by {
+  // Earlier intervals end before the cell starts, and later ones start after it does.
+  if holder(weights, cell, depth) is some(other) {
     if other < outcome { intervals_are_in_order(weights, other + 1, outcome, depth) }
     if other > outcome { intervals_are_in_order(weights, outcome + 1, other, depth) }
+    prove other == outcome
+  } else {
+    prove not holds(weights, outcome, cell, depth)
   }
-
-  // So the search for a holder can find only this one.
-  unfold holder(weights, cell, depth)
 }
 
 pub proof fn holder_holds(weights: [Int], outcome: Int, cell: Int, depth: Int) {

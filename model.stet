@@ -204,7 +204,11 @@ pub spec fn walk(stream: [Bool], at: Int, weights: [Int], cell: Int, depth: Int)
 pub spec fn holder(weights: [Int], cell: Int, depth: Int) -> Int? {
   opaque
 
-  claim if result is some(outcome) { 0 <= outcome < weights.size }
+  claim if result is some(outcome) {
+    holds(weights, outcome, cell, depth)
+  } else {
+    every outcome in 0..weights.size { not holds(weights, outcome, cell, depth) }
+  }
 
   range_list(0, weights.size).find_where(outcome => holds(weights, outcome, cell, depth))
 }
