@@ -60,6 +60,34 @@ fn million_weights_keep_their_shares() -> Bool {
   counts[0] == 0 and every kind in 1..4 { (counts[kind] - 100_000 * kind).abs() < 1600 }
 }
 
+// Returns the shortest of a few runs, since a busy machine only ever adds time.
+fn best_time<E>(work: fn() fails E) -> Duration fails E {
+  var best = 24h
+  for _ in 0..5 {
+    start = Clock.monotonic()
+    work()
+    best = min(best, Clock.monotonic() - start)
+  }
+
+  best
+}
+
+// A program may share one table, and make a sampler for each seed or request. Making the table
+// visits every weight, so a thousand choices beat that only if they don't. They take about a
+// twentieth as long.
+fn first_choices_are_quick(shares: [Int]) -> Bool {
+  var weights = Weights.new([1]), chosen = 0
+  making = best_time(() => { weights = Weights.new(shares) })
+  choosing = best_time(() => {
+    for seed in 0..1000 {
+      var sampler = Sampler.new(random.new(seed))
+      chosen += sampler.choose(weights)
+    }
+  })
+
+  chosen > 0 and choosing < making
+}
+
 // Only a stream of 100,000 ones leads to the last weight.
 fn tiny_weight_beside_a_huge_one_is_reached() -> Bool {
   huge = nat(1).shl(100_000).checked_sub(nat(10_000)) else panic("it's larger")
@@ -80,6 +108,14 @@ fn main() {
   confirm("a limit of 100 million bits", huge_limit_takes_its_own_length)
   confirm("odds of 100 million bits", huge_odds_take_a_few_bits)
   confirm("a million weights of 950 bits", million_weights_keep_their_shares)
+  confirm(
+    "first choices from a million equal weights",
+    () => first_choices_are_quick(List.filled(1_000_000, 1)),
+  )
+  confirm(
+    "first choices across a million zero weights",
+    () => first_choices_are_quick([1] + List.filled(1_000_000, 0) + [2]),
+  )
   confirm("a weight of one in 2^100000", tiny_weight_beside_a_huge_one_is_reached)
   confirm("a megabyte that follows the digits of 1/3", endless_tie_runs_dry)
 }
