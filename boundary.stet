@@ -50,6 +50,11 @@ pub spec fn Boundary.is_at_most(self, cell: Int, depth: Depth) -> Bool {
   @digits <= cell * (1 << (63 - depth))
 }
 
+// Whether the boundary is later than the point that's 2^-closeness before the start of a cell.
+pub spec fn Boundary.comes_near(self, cell: Int, depth: Depth, closeness: Depth) -> Bool {
+  @digits + (1 << (63 - closeness)) > cell * (1 << (63 - depth))
+}
+
 // The kept digits place every cell just as the exact fraction would.
 pub proof fn nothing_is_rounded(
   boundary: Boundary,

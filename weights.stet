@@ -39,8 +39,8 @@ pub type Weights {
   claim are_weights(@exact.values()) and are_running_sums(@boundaries, @exact.values())
   claim @width == bit_size(@exact.values().size - 1)
   claim @certain == @exact.values().find(@exact.values().sum())
-  claim @guide.size == 1 << @guide_depth
-  claim every cell, outcome in @guide { starts_by(@boundaries, outcome, cell, @guide_depth) }
+  claim @guide.size == 1 << @guide_depth and @width <= @guide_depth
+  claim every cell, outcome in @guide { starts_in(@boundaries, outcome, cell, @guide_depth) }
 
 // Running totals would be quicker to search, but one huge weight would make them all huge.
 type Exact = small(List<Int>) | large(List<Nat>)
@@ -114,6 +114,7 @@ fn prepare(take exact: Exact, take boundaries: List<Boundary>, certain: Size?) -
   var guide = List<Size>(), outcome = 0
   for cell in 0..1 << guide_depth {
     invariant guide.size == cell and starts_by(boundaries, outcome, cell, guide_depth)
+    invariant ends_near(boundaries, outcome, cell, guide_depth)
 
     outcome = outcome_at(boundaries, outcome, u64(cell), guide_depth)
     guide.push(outcome)
@@ -125,7 +126,7 @@ fn prepare(take exact: Exact, take boundaries: List<Boundary>, certain: Size?) -
 // Returns the outcome that a cell starts in, or one a little before it.
 inline fn Weights.guess(self, cell: u64, depth: Depth) -> Size {
   proved require cell < 1 << depth
-  claim starts_by(@boundaries, result, cell, depth)
+  claim starts_by(@boundaries, result, cell, depth) and ends_near(@boundaries, result, cell, depth)
 
   @guide[(cell << (kept_digits - depth)) >> (kept_digits - @guide_depth)]
 }
@@ -134,8 +135,10 @@ inline fn Weights.guess(self, cell: u64, depth: Depth) -> Size {
 inline fn outcome_at(boundaries: [Boundary], from: Size, cell: u64, depth: Depth) -> Size {
   proved require starts_by(boundaries, from, cell, depth), cell < 1 << depth
   proved require boundaries[boundaries.size - 1].stands_for(1, 1)
-  claim starts_by(boundaries, result, cell, depth) and result + 1 < boundaries.size
-  claim cell < boundaries[result + 1].first_cell_above(depth)
+
+  // This goes one outcome at a time, so from further off it would take as long as the table is.
+  proved require ends_near(boundaries, from, cell, depth)
+  claim starts_in(boundaries, result, cell, depth)
 
   var outcome = from
   while boundaries[outcome + 1].first_cell_above(depth) <= cell { outcome += 1 }
@@ -329,12 +332,28 @@ spec fn starts_by(boundaries: [Boundary], outcome: Int, cell: Int, depth: Int) -
     and boundaries[outcome].is_at_most(cell, depth)
 }
 
+// Whether a cell starts within an outcome's interval.
+spec fn starts_in(boundaries: [Boundary], outcome: Int, cell: Int, depth: Int) -> Bool {
+  starts_by(boundaries, outcome, cell, depth)
+    and outcome + 1 < boundaries.size
+    and not boundaries[outcome + 1].is_at_most(cell, depth)
+}
+
+// Whether one of n outcomes ends less than 1/n before a cell starts, if it ends before it at all.
+// So short a stretch holds at most one boundary on average.
+spec fn ends_near(boundaries: [Boundary], outcome: Int, cell: Int, depth: Int) -> Bool {
+  closeness = bit_size(boundaries.size - 2)
+  0 <= outcome < boundaries.size - 1
+    and 0 <= depth <= kept_digits
+    and closeness <= kept_digits
+    and boundaries[outcome + 1].comes_near(cell, depth, closeness)
+}
+
 proof fn Weights.places_cell(self, outcome: Int, cell: Int, depth: Depth) {
   spec first = @boundaries[outcome].first_cell_above(depth)
   spec end = @boundaries[outcome + 1].cells_below(depth)
 
-  require starts_by(@boundaries, outcome, cell, depth), outcome + 1 < @boundaries.size
-  require cell < @boundaries[outcome + 1].first_cell_above(depth)
+  require starts_in(@boundaries, outcome, cell, depth)
 
   claim holder(@values(), cell, depth) == if cell < end { some(outcome) } else { none }
   claim first == model.first_cell(@values(), outcome, depth)
