@@ -123,15 +123,16 @@ fn prepare(take exact: Exact, take boundaries: List<Boundary>, certain: Size?) -
   Weights { exact, boundaries, width, guide, guide_depth, certain }
 }
 
-// Returns the outcome that a cell starts in, or one a little before it.
-inline fn Weights.guess(self, cell: u64, depth: Depth) -> Size {
+// Returns the outcome that a cell starts in.
+inline fn Weights.outcome_of(self, cell: u64, depth: Depth) -> Size {
   proved require cell < 1 << depth
-  claim starts_by(@boundaries, result, cell, depth) and ends_near(@boundaries, result, cell, depth)
+  claim starts_in(@boundaries, result, cell, depth)
 
-  @guide[(cell << (kept_digits - depth)) >> (kept_digits - @guide_depth)]
+  guess = @guide[(cell << (kept_digits - depth)) >> (kept_digits - @guide_depth)]
+  outcome_at(@boundaries, guess, cell, depth)
 }
 
-// Returns the outcome that a cell starts in, given that it's no earlier than `from`.
+// The same, given that it's no earlier than `from`.
 inline fn outcome_at(boundaries: [Boundary], from: Size, cell: u64, depth: Depth) -> Size {
   proved require starts_by(boundaries, from, cell, depth), cell < 1 << depth
   proved require boundaries[boundaries.size - 1].stands_for(1, 1)
@@ -167,7 +168,7 @@ internal inline fn pick<S: Source>(
 
   depth = pool.digits_to_draw(weights.width)
   cell = pool.draw_digits(depth, edit reader)
-  outcome = outcome_at(weights.boundaries, weights.guess(cell, depth), cell, depth)
+  outcome = weights.outcome_of(cell, depth)
   first = weights.boundaries[outcome].first_cell_above(depth)
   end = weights.boundaries[outcome + 1].cells_below(depth)
   proof weights.places_cell(outcome, cell, depth)
@@ -199,10 +200,10 @@ internal fn walk_on<S: Source>(
     }
   }
 
-  var cell = start, outcome = weights.guess(start, start_depth)
+  var cell = start
   for depth in start_depth + 1..=kept_digits {
     invariant not reader.has_failed and holder(weights.values(), cell, depth - 1) is none
-    invariant cell < 1 << (depth - 1) and starts_by(weights.boundaries, outcome, cell, depth - 1)
+    invariant cell < 1 << (depth - 1)
     invariant every stream: List<Bool> {
       if reader.is_reading(stream) {
         (old reader).is_reading(stream)
@@ -212,7 +213,7 @@ internal fn walk_on<S: Source>(
     }
 
     cell = 2 * cell + reader.read_bits(1)
-    outcome = outcome_at(weights.boundaries, outcome, cell, depth)
+    outcome = weights.outcome_of(cell, depth)
     proof weights.places_cell(outcome, cell, depth)
     if cell < weights.boundaries[outcome + 1].cells_below(depth) { return outcome }
   }

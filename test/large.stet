@@ -74,7 +74,7 @@ fn best_time<E>(work: fn() fails E) -> Duration fails E {
 
 // A program may share one table, and make a sampler for each seed or request. Making the table
 // visits every weight, so a thousand choices beat that only if they don't. They take about a
-// twentieth as long.
+// fortieth as long.
 fn first_choices_are_quick(shares: [Int]) -> Bool {
   var weights = Weights.new([1]), chosen = 0
   making = best_time(() => { weights = Weights.new(shares) })
