@@ -65,6 +65,8 @@ These hold at every size and every stage of a run, for a source that gives any c
 
 **A draw depends on the bits alone.** model.stet says what each draw gives, as arithmetic on one list of bits. The sampler gives just that answer, takes just those bits and saves just that leftover, however the source cuts them up. It fails just when the source ends or fails before the bits settle the draw. After that every draw fails with `Dry`, and the source isn't asked again.
 
+**A `ByteSource` hands over each of its bytes once,** in order, and ends only when none is left.
+
 **Each step of a draw is exact** (fairness.stet), given fair bits and a saved value that's uniform.
 - An integer from the pool is one-to-one: each answer, with each leftover, comes from exactly one saved value and string of bits. So the answers are equally likely, and the leftover is still uniform. Each try settles more than half of its cases.
 - Of the 2^n strings of n digits that a choice or an event could follow, an outcome gets no more than its exact share, and falls short by fewer than two strings. What it saves is one-to-one too, and always fits in the pool.
@@ -78,7 +80,7 @@ These hold at every size and every stage of a run, for a source that gives any c
 ### Where the proofs stop
 - They count cases. The last step, from those counts to the probabilities of a whole run, is an argument on paper: each draw leaves the uniform value that the next one needs, a power of two takes its bits as they are, and a wide integer is the first try that's below its limit.
 - They're about draws that end. That the code can't loop forever without reading is only tested.
-- They start from a record of the chunks that the source handed over, which `Reader.fetch` keeps. That it records each chunk, and gives up only when the source does, is only tested. So are the bits that `ByteSource` and a seeded generator hand over.
+- They start from a record of the chunks that the source handed over, which `Reader.fetch` keeps. That it records each chunk, and gives up only when the source does, is only tested. So are the bits that a seeded generator hands over.
 - They assume the claims of Stet's `big` package and standard library, and that memory doesn't run out. Nothing can show that your source is fair.
 
 ## What's tested
