@@ -77,9 +77,10 @@ These hold at every size and every stage of a run, for a source that gives any c
 
 **No index or sum in the package can go out of range,** so unlucky bits can't cause a panic, short of using 2^63 of them in all or 2^56 in one draw. Those two counts, and a caller's arguments, are checked at run time.
 
+**A draw can't go on forever without reading.** A source that isn't fair can still keep it reading, as a stream of only 1 bits does to `below(3)`.
+
 ### Where the proofs stop
 - They count cases. The last step, from those counts to the probabilities of a whole run, is an argument on paper: each draw leaves the uniform value that the next one needs, a power of two takes its bits as they are, and a wide integer is the first try that's below its limit.
-- They're about draws that end. That the code can't loop forever without reading is only tested.
 - They start from a record of the chunks that the source handed over, which `Reader.fetch` keeps. That it records each chunk, and gives up only when the source does, is only tested. So are the bits that a seeded generator hands over.
 - They assume the claims of Stet's `big` package and standard library, and that memory doesn't run out. Nothing can show that your source is fair.
 

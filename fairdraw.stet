@@ -98,6 +98,7 @@ pub fn Sampler.below(edit self, limit: Int) -> Int fails Dry | S.Failure {
   proof width_is_size(largest)
   prove low_width == model.low_width(limit) and (largest >> low_width) + 1 == high_limit(limit)
   loop {
+    decreases @reader.bits_to_go()
     invariant not @reader.has_failed
     invariant every stream: List<Bool> {
       if @reader.is_reading(stream) {
@@ -139,6 +140,7 @@ pub fn Sampler.below_big(edit self, limit: Nat) -> Nat fails Dry | S.Failure {
   prove largest.value() / (1 << low_width) + 1 == high_limit(limit.value())
   largest_high = largest.shr(low_width).to_u64() else never
   loop {
+    decreases @reader.bits_to_go()
     invariant not @reader.has_failed
     invariant every stream: List<Bool> {
       if @reader.is_reading(stream) {
@@ -217,7 +219,7 @@ inline fn Sampler.below_narrow(edit self, limit: u64) -> u64 fails Dry | S.Failu
   require 1 <= limit <= 1 << max_width
   proved require not @reader.has_failed
   claim fails == @reader.has_failed
-  claim if succeeds { result < limit }
+  claim if succeeds { result < limit and @bits_used() >= (old self).bits_used() }
   claim every stream: List<Bool> {
     if @reader.is_reading(stream) {
       (old @reader).is_reading(stream)

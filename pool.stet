@@ -47,7 +47,10 @@ internal inline fn Pool.draw_below<S: Source>(edit self, limit: u64, edit reader
   require 1 <= limit <= 1 << max_width
   proved require not reader.has_failed
   claim fails == reader.has_failed
-  claim if succeeds { result < limit }
+  claim if succeeds {
+    result < limit and reader.bits_used() >= (old reader).bits_used()
+  }
+
   claim every stream: List<Bool> {
     if reader.is_reading(stream) {
       (old reader).is_reading(stream)
@@ -112,7 +115,10 @@ inline fn Pool.draw<S: Source>(
   proved require every number: u64 { divide(number) == (number / limit, number % limit) }
   proved require not reader.has_failed
   claim fails == reader.has_failed
-  claim if succeeds { result < limit and @has_room(limit) }
+  claim if succeeds {
+    result < limit and @has_room(limit) and reader.bits_used() >= before.at
+  }
+
   claim every stream: List<Bool> {
     if reader.is_reading(stream) {
       (old reader).is_reading(stream)
@@ -125,6 +131,7 @@ inline fn Pool.draw<S: Source>(
   reserve = @reserve()
   @draws = min(@draws + 1, max_draws)
   loop {
+    decreases (reader.bits_to_go(), @range)
     invariant every stream: List<Bool> {
       if reader.is_reading(stream) {
         (old reader).is_reading(stream)

@@ -34,6 +34,10 @@ pub fn draw_each(
 ) {
   require 0 <= count <= 64, 0 <= a <= b, b >= 1, not big_b.is_zero()
 
+  // A draw that hung on some bits would be biased too. Each loop has to read a bit, or get nearer
+  // to its end without one.
+  claim terminates
+
   var sampler = Sampler.new(source)
   _ = sampler.bits(count)
   _ = sampler.below(b)

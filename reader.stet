@@ -31,6 +31,10 @@ pub fn Reader.new(take source: S) -> Reader<S> {
 
 pub fn Reader.bits_used(self) -> Int { @fetched - @buffered }
 
+// How many more bits it can count. This falls with each one that's used, so it shows that a loop
+// can't go on without reading.
+pub spec fn Reader.bits_to_go(self) -> Int { Int.max_value() - @bits_used() }
+
 // Whether `stream` could be all of the source's bits, going by what it has handed over so far.
 pub spec fn Reader.is_reading(self, stream: [Bool]) -> Bool {
   claim if result { 0 <= @bits_used() <= stream.size }
@@ -106,6 +110,7 @@ internal inline fn Reader.count_zeros(edit self, limit: Size) -> Size fails Dry 
 
   var zeros: Size = 0
   loop {
+    decreases (limit - zeros, Int(@buffered == 0))
     invariant zeros <= limit and @bits_used() == start + zeros and not @has_failed
     invariant every stream: List<Bool> {
       if @is_reading(stream) {
