@@ -1,8 +1,10 @@
 # Notes
 
 ## Open questions
-- **What does "never a biased answer" ask of a source that runs dry?** We take it to mean that an answer is only given once the bits have settled it, so it's the answer that any longer stream would have given. It could also mean that the answers are exact among just the draws that happened to finish. That holds for integers. It can't hold for a draw that stops at the first digit that settles it: with one bit, a chance of 1/3 either says no or fails. So a caller who uses up a source shouldn't drop the failed draw and count the rest as a fair sample.
+- **What does "never a biased answer" ask of a source that runs dry?** We take it to mean that an answer is only given once the bits have settled it, so it's the answer that any longer stream would have given. It could also mean that the answers are exact among just the draws that happened to finish. That holds for integers. It can't hold for a draw that stops at the first digit that settles it: with one bit, a chance of 1/3 either says no or fails. So a caller who uses up a source shouldn't drop the failed draw and count the rest as a fair sample. Doing so makes `chance(1, 10)` come true 8.6% of the time from sources of one byte, and 9.9% from four.
 - **What is an exactly distributed "fraction"?** We take it to be the "events with exact fractional odds" of the next paragraph. A uniform fraction with denominator d is an integer below d, over d.
+- **Should giving one `ByteSource` to two samplers be an error?** Today each silently gets a copy, and they use the same bits. Making the type unique would stop that from compiling, but would break callers who replay a source on purpose, and wouldn't cover a seeded generator.
+- **Does a table need to be quick to make from one huge weight and very many small ones?** Today a weight of a million bits, followed by 100,000 weights of 1, takes 5 seconds. With the huge one last, it takes 5 ms. Avoiding that would need a more intricate way to find the boundaries.
 
 ## Rules that must always hold
 1. Given fair bits, each outcome has exactly its stated probability, whatever was drawn before it.
@@ -14,8 +16,9 @@
 
 ## Other rules
 - A source is asked for a chunk only when a draw needs another bit, and never again once it has ended or failed.
+- With fair bits, a choice doesn't search its whole table, however new its sampler is.
 - A draw with only one possible outcome takes no bits, though it still fails once the sampler has.
 - `bits`, `float` and a limit that's a power of two take their bits straight from the source. They leave nothing over, and don't use what other draws have saved.
 - Other draws fail if the source can't fill the reserve, even when the bits that are left could have given an answer. Otherwise a draw would depend on where the source ends.
 - Equal odds give the same draws in every form: `chance(a, b)`, `chance_big` of any equal fraction, and index 0 of the weights a and b - a. So do `below` and `below_big`, and weights that are all scaled alike. Adding a zero weight to a table may change its draws, but not their probabilities.
-- A source that isn't fair can keep a draw reading for as long as it lasts, as endless ones do to `below(3)`. There's no cutoff, since any answer then would be biased.
+- A source that isn't fair can keep a draw reading for as long as it lasts, as endless ones do to `below(3)`. There's no cutoff, since any answer then would be biased. If it follows the digits of a huge fraction, each bit takes time in proportion to the fraction's length.

@@ -26,15 +26,17 @@ fn main() {
 | `bits(count)` | The next 0 to 64 bits, as they are |
 | `bits_used()` | How many bits the draws have taken |
 
-The `big` forms take `big.Nat`s of any length. A limit below 1, or odds that aren't from 0 to 1, is a caller's mistake and panics. Weights that are negative or all zero fail with `BadWeights`. The time that a draw takes depends on its answer, so it doesn't hide a secret from someone who can time it.
+The `big` forms take `big.Nat`s of any length. A limit below 1, or odds that aren't from 0 to 1, is a caller's mistake and panics. Weights that are negative or all zero fail with `BadWeights`. Making a table takes time in proportion to the number of weights times the length of their sum. The time that a draw takes depends on its answer, so it doesn't hide a secret from someone who can time it.
 
 ## Sources
 A source is a `ByteSource`, a seeded `random.new(seed)`, or any type of yours that meets `Source` by handing over 1 to 64 bits at a time. demo/main.stet makes one from the system's random bits, which never runs dry. Run it with `stet run demo/main.stet`.
 
+Give each sampler bits of its own. Two samplers that are given one `ByteSource` or generator each get a copy of it, and so use the same bits.
+
 If the source ends before a draw is settled, the draw fails with `Dry`. A failure of the source's own is passed on. After either, every draw from that sampler fails with `Dry`. Some outcomes need more bits than others, so trying a cut-off event, choice or float again would favor the quick ones, and so would dropping it and keeping the rest. Give the sampler enough bits for all of your draws, and have a source wait if its bits are only late.
 
 ## Bits and speed
-A sampler's first event or choice stops at the first bit that settles it, so an event takes 2 bits on average at most, however long its odds are. Later draws also keep a reserve, which grows slowly to at most 63 bits.
+If a sampler's very first draw is an event or a choice, it stops at the first bit that settles it, so such an event takes 2 bits on average at most, however long its odds are. Later draws also keep a reserve, which grows slowly to at most 63 bits.
 
 A long run uses a little more than its outcomes' information. How much more depends on the bits, so these are measurements and not limits. They're for 100,000 draws, from each of the seeds 1 to 1,000.
 
@@ -46,9 +48,9 @@ A long run uses a little more than its outcomes' information. How much more depe
 | `choose` from 1,000 equal weights | 271 | 419 |
 | `choose` from a million equal weights | 5,561 | 6,020 |
 
-Every run with n weights stayed under 300 + 6√n. A large table costs more because a sampler's early choices take too few digits at once to settle them, and so save nothing.
+Each of those runs with n weights stayed under 300 + 6√n. Longer ones go a little higher, to 6,900 for 20 million choices from a million weights. A large table costs more because a sampler's early choices take too few digits at once to settle them, and so save nothing.
 
-These times include a seeded generator, on a 2.1 GHz Xeon. `stet build bench/main.stet -o tmp/bench && tmp/bench` measures yours.
+These times include a seeded generator, on a 2.1 GHz Xeon. `stet build bench/main.stet -o tmp/bench && tmp/bench` measures yours. They're for long runs. A new sampler's choice from a million weights takes about 200 ns, so many samplers can share one table.
 
 | Draw | ns | Bits |
 |-|-:|-:|
@@ -91,4 +93,5 @@ These hold at every size and every stage of a run, for a source that gives any c
 - **A caller's mistakes panic** (tests/mistakes.tests).
 - **The number of bits used,** which no proof limits. tests/thrift.tests tries lone draws, and long runs from one seed with tables of up to a million weights.
 - **Size.** test/large.stet tries limits and odds of 100 million bits, a million weights, ten million dice and eight million floats.
+- **Time,** which no proof limits. test/large.stet checks that a new sampler's choice doesn't visit every weight.
 - **Importing.** test/importer.sh runs the example above in a new program, which doesn't have to prove any of this again.
