@@ -141,7 +141,6 @@ pub fn Sampler.below_big(edit self, limit: Nat) -> Nat fails Dry | S.Failure {
   largest_high = largest.shr(low_width).to_u64() else never
   loop {
     decreases @reader.bits_to_go()
-    invariant not @reader.has_failed
     invariant every stream: List<Bool> {
       if @reader.is_reading(stream) {
         (old @reader).is_reading(stream)

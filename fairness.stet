@@ -96,7 +96,6 @@ pub proof fn few_tries_start_again(range: Int, limit: Int, reserve: Int) {
   shift_of_sum(bit_size(range) - 1, count)
   shift_of_sum(width, reserve)
   shift_of_sum(width + reserve, bit_size(range) - 1 + count - width - reserve)
-  prove full >= 1 << (bit_size(range) - 1 + count)
 }
 
 // A try at a wide integer is uniform on a range that includes every answer, and is barely longer.
@@ -154,6 +153,7 @@ pub proof fn cells_match_the_weight(weights: [Int], outcome: Int, depth: Int) {
     <= weights[outcome] * (1 << depth)
     < (end - first + 2) * weights.sum()
 
+  // The outcome's interval starts at 0 or later, and ends no later than the last one does.
   intervals_are_in_order(weights, outcome, outcome + 1, depth)
   intervals_are_in_order(weights, outcome + 1, weights.size, depth)
 }
@@ -186,7 +186,6 @@ pub proof fn choice_saves_each_case_once(
     saved.at > left.at and (saved.value, saved.range) == (left.value, left.range)
   }
 
-  prove 0 <= drawn.answer < weights.size
   holder_holds(weights, drawn.answer, digits.answer, depth)
   held_cells_are_a_run(weights, drawn.answer, digits.answer, depth)
   if first <= digits.answer < first + cells {

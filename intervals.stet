@@ -92,11 +92,11 @@ pub proof fn odds_place_cell(part: Int, whole: Int, boundary: Boundary, cell: In
 
   prove weights.sum() == whole and are_weights(weights)
   prove start_of(weights, 1, depth) == part * (1 << depth)
-  prove start_of(weights, 2, depth) == whole * (1 << depth)
   nothing_is_rounded(boundary, part, whole, cell, depth)
+
+  // The cell starts in the second interval just when it's wholly above the boundary.
   only_one_can_hold(weights, Int(cell >= above), cell, depth)
   nothing_is_rounded(boundary, part, whole, above, depth)
   nothing_is_rounded(boundary, part, whole, above - 1, depth)
-  held_cells_are_a_run(weights, 1, above - 1, depth)
   nothing_is_rounded(boundary, part, whole, below, depth)
 }
