@@ -4,14 +4,8 @@
 # them all, so helpers that have one are `internal`.
 set -eu
 
-package=$PWD
-scratch=$(mktemp -d)
-trap 'rm -rf "$scratch"' EXIT
-
-stet new "$scratch/user" tool empty
-cd "$scratch/user"
-stet add "$package" me/fairdraw
-rm -f src/main.tests
+. test/new_program.sh
+new_program "$package"
 sed -n '/^```stet$/,/^```$/p' "$package/README.md" | grep -v '^```' > src/main.stet
 stet run src/main.stet
 

@@ -1,0 +1,94 @@
+#!/bin/sh
+# A program under `must only panic explicitly` has to prove its own indexes and sums. These ones use
+# a draw with no check on its answer, and have to prove, release and print the right thing.
+set -eu
+
+. test/new_program.sh
+new_program "$package"
+
+# Writes a program whose main has a sampler on the source $1, and then the lines $2. Any imports and
+# declarations that it needs are in $3.
+write() {
+  cat > src/main.stet <<END
+must only panic explicitly
+
+import me/fairdraw { ByteSource, Chunk, Sampler, Source, Weights }
+${3-}
+
+fn main() {
+  var sampler = Sampler.new($1)
+  $2
+}
+END
+}
+
+prints() {
+  stet prove
+  stet release
+  printed=$(out/main)
+  [ "$printed" = "$1" ] || { echo "expected $1, but it printed $printed"; exit 1; }
+}
+
+names='names = ["ann", "bob", "cy"]'
+
+write 'ByteSource.new([0x40])' "$names
+  Console.print(names[sampler.below(3)])"
+prints bob
+
+write 'OwnBits { left: [0, 1] }' "$names
+  Console.print(names[sampler.below(3)])" '
+type OwnBits { left: List<u64> }
+
+OwnBits is Source {
+  fn next_chunk(edit self) -> Chunk? { Chunk { bits: try @left.pop(), count: 1 } }
+}'
+prints cy
+
+write 'random.new(7)' "$names
+  Console.print(names[sampler.below(3)])" 'import random'
+prints cy
+
+write 'ByteSource.new([0x80])' "$names
+  Console.print(names[sampler.choose(Weights.new([1, 2, 3]))])"
+prints cy
+
+write 'ByteSource.new([0x40])' 'weights = [1, 0, 3]
+  i = sampler.choose(Weights.new(weights))
+  Console.print("{12 / weights[i]}")'
+prints 4
+
+write 'ByteSource.new([0x40, 0, 0, 0])' \
+  'Console.print("{(1 + sampler.below(6)) + (1 + sampler.below(6))}")'
+prints 4
+
+write 'ByteSource.new([0x12, 0x34, 0x56, 0x78])' 'var deck: List<Int> = [1, 2, 3, 4, 5]
+  for i in 1..=4 {
+    invariant deck.size == 5
+
+    deck.swap(i, sampler.below(i + 1))
+  }
+
+  Console.print("{deck}")'
+prints '[3, 1, 4, 5, 2]'
+
+write 'ByteSource.new([0x80])' 'names = ["ann", "bob", "cy", "di"]
+  Console.print(names[sampler.bits(2)])'
+prints cy
+
+write 'ByteSource.new(List.filled(64, u8(0)))' 'limit = Nat.from_u64(10).pow(30)
+  rest = limit.checked_sub(sampler.below_big(limit)) else never
+  Console.print("{rest}")' 'import big { Nat }'
+prints 1000000000000000000000000000000
+
+# An index that really can be out of range is refused, and for that reason. The byte isn't fixed,
+# since a release may work out the draw from one that is, and rightly accept it if it's in range.
+write 'ByteSource.new(Random.bytes(1))' "$names
+  Console.print(names[sampler.below(4)])"
+for command in prove release; do
+  if stet "$command" > report 2>&1; then
+    echo "stet $command accepted an index that can be out of range"
+    exit 1
+  fi
+
+  grep -F "Can't prove \`sampler.below(4) < 3\`" report || { cat report; exit 1; }
+done
