@@ -1,0 +1,74 @@
+#!/bin/sh
+# A careful program can rely on each draw's bounds, for any arguments, bits and kind of source.
+#
+# The package's own proofs can't show that. They may assume that the code which a claim calls will
+# return, and the proof of an importer's guard may not. One claim that calls a closure is enough to
+# cost a program all of its bounds, even those of other draws, so this program makes every call.
+set -eu
+
+. test/new_program.sh
+new_program "$package"
+
+cat > src/main.stet <<'END'
+must only panic explicitly
+
+import big { Nat }
+import me/fairdraw { ByteSource, Chunk, Sampler, Source, Weights }
+import random
+
+data Unplugged {}
+
+// It may wait, end, fail or hand over anything at all.
+type Device {}
+
+Device is Source {
+  fn next_chunk(edit self) -> Chunk? fails Unplugged {
+    while Random.below(2) == 0 {}
+    if Random.below(1000) == 0 { fail Unplugged {} }
+    bytes = Random.bytes(Random.below(1000) + 1)
+    Chunk { bits: try bytes.be64(0), count: 1 + Random.below(64) }
+  }
+}
+
+// Each `never` has to be proved unreachable.
+fn draw_each<S: Source>(take source: S, count: Int, limit: Int, shares: [Int], big_shares: [Nat]) {
+  require 0 <= count <= 64, limit >= 1
+
+  var sampler = Sampler.new(source)
+  _ = sampler.chance(1, limit)
+  _ = sampler.chance_big(Nat.from_u64(1), Nat.from_u64(u64(limit)))
+  _ = sampler.float()
+  _ = sampler.bits_used()
+
+  if sampler.bits(count) >= i128(1) << count { never }
+
+  drawn = sampler.below(limit)
+  if drawn < 0 or drawn >= limit { never }
+
+  if shares[sampler.choose(Weights.new(shares))] == 0 { never }
+
+  big_limit = big_shares[sampler.choose(Weights.from_big(big_shares))]
+  if big_limit.is_zero() { never }
+  if sampler.below_big(big_limit).compare(big_limit) >= 0 { never }
+}
+
+fn draw_with_any_arguments<S: Source>(take source: S) {
+  shares = Env.args().map(arg => arg.to_int() else 0)
+  big_shares = shares.map(share => Nat.from_u64(u64.wrap(share)).shl(Random.below(1000)))
+  draw_each(source, Random.below(65), 1 + Random.below(Int.max_value()), shares, big_shares)
+}
+
+fn main() {
+  draw_with_any_arguments(ByteSource.new(Random.bytes(1000)))
+  draw_with_any_arguments(random.new(Random.below(1000)))
+  draw_with_any_arguments(Device {})
+}
+END
+
+methods=$(sed -En 's/^pub (inline )?fn Sampler\.([a-z0-9_]+).*/\2/p' "$package/fairdraw.stet")
+for method in $methods; do
+  grep -qiF "sampler.$method(" src/main.stet || { echo "the program has to call $method"; exit 1; }
+done
+
+stet prove
+stet release
