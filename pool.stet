@@ -60,12 +60,7 @@ internal inline fn Pool.draw_below<S: Source>(edit self, limit: u64, edit reader
   }
 
   proof width_is_size(limit - 1)
-  @draw(
-    (limit - 1).bit_width(),
-    proof_only(limit),
-    edit reader,
-    number => (number / limit, number % limit),
-  )
+  @draw(limit, (limit - 1).bit_width(), edit reader, by_shifting: false)
 }
 
 // Returns how many digits the next draw should take at once, to pick among 2^width outcomes. With
@@ -97,22 +92,21 @@ internal inline fn Pool.draw_digits<S: Source>(
     }
   }
 
-  mask = (u64(1) << count) - 1
-  @draw(count, proof_only(mask + 1), edit reader, number => (number >> count, number & mask))
+  @draw(u64(1) << count, count, edit reader, by_shifting: true)
 }
 
-// `divide` gives a number's quotient and remainder by the limit, which is at most 2^width.
+// The limit is at most 2^width. `by_shifting` is a constant in each caller, so it costs no test.
 inline fn Pool.draw<S: Source>(
   edit self,
+  limit: u64,
   width: Width,
-  limit: ProofOnly<u64>,
   edit reader: Reader<S>,
-  divide: fn(u64) -> (u64, u64),
+  by_shifting: Bool,
 ) -> u64 fails Dry | S.Failure {
   spec before = (old self).state(old reader)
 
   proved require 1 <= limit <= 1 << max_width, width == bit_size(limit - 1)
-  proved require every number: u64 { divide(number) == (number / limit, number % limit) }
+  proved require if by_shifting { limit == 1 << width }
   proved require not reader.has_failed
   claim fails == reader.has_failed
   claim if succeeds {
@@ -152,8 +146,8 @@ inline fn Pool.draw<S: Source>(
     if @range >> (width + reserve) == 0 { @fill(min(width + 2 * reserve, 63), edit reader) }
 
     // The range is some whole runs, each as long as the limit, and then a partial run.
-    (runs, partial) = divide(@range)
-    (run, place) = divide(@value)
+    (runs, partial) = divide(@range, limit, width, by_shifting)
+    (run, place) = divide(@value, limit, width, by_shifting)
     prove runs == @range / limit and partial == @range % limit
     prove run == @value / limit and place == @value % limit
 
@@ -172,6 +166,15 @@ inline fn Pool.draw<S: Source>(
     // The partial run would favor low answers. But the value is uniform within it, so keep that.
     (@value, @range) = (place, partial)
   }
+}
+
+// Returns a number's quotient and remainder by the limit.
+inline fn divide(number: u64, limit: u64, width: Width, by_shifting: Bool) -> (u64, u64) {
+  proved require limit >= 1, if by_shifting { limit == 1 << width }
+  claim result == (number / limit, number % limit)
+
+  if by_shifting { return (number >> width, number & (limit - 1)) }
+  (number / limit, number % limit)
 }
 
 // Adds the part of a draw that its answer didn't reveal, which has to be uniform below `range`.
