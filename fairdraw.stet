@@ -3,7 +3,6 @@
 pub module
 
 import big { Nat, limbs_value }
-import ./boundary { Boundary }
 import ./model {
   Drawn, State, choice, event, high_limit, integer, is_gap_above, is_short_of_a_double,
   narrow_integer, wide_integer,
@@ -250,13 +249,7 @@ pub fn Sampler.chance(edit self, numerator: Int, denominator: Int) -> Bool fails
   @reader.check_usable()
   if numerator == 0 or numerator == denominator { return numerator != 0 }
 
-  (part, whole) = (u64(numerator), u64(denominator))
-  decide(
-    Boundary.of(part, whole),
-    edit @pool,
-    edit @reader,
-    () => (Nat.from_u64(part), Nat.from_u64(whole)),
-  )
+  decide(:small(u64(numerator), u64(denominator)), edit @pool, edit @reader)
 }
 
 // The same as `chance`, for a fraction of any length. Equal fractions give the same draws. Each
@@ -282,12 +275,7 @@ pub fn Sampler.chance_big(edit self, numerator: Nat, denominator: Nat) -> Bool
   proof numerator.equals_by_value(denominator)
   if numerator.is_zero() or numerator == denominator { return not numerator.is_zero() }
 
-  decide(
-    Boundary.of_big(numerator, denominator),
-    edit @pool,
-    edit @reader,
-    () => (numerator, denominator),
-  )
+  decide(:large(numerator, denominator), edit @pool, edit @reader)
 }
 
 // Returns the index of one of the weights, with a probability of exactly its share of their sum.

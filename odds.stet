@@ -10,18 +10,16 @@ import ./reader { Reader }
 import ./source { Dry, Source }
 import ./weights { Weights, walk_on }
 
-// Returns whether the event happens. Its probability is `boundary`, which is strictly between 0
-// and 1. `fraction` gives that as an exact numerator and denominator, and is seldom called.
-internal inline fn decide<S: Source>(
-  boundary: Boundary,
-  edit pool: Pool,
-  edit reader: Reader<S>,
-  fraction: fn() -> (Nat, Nat),
-) -> Bool fails Dry | S.Failure {
-  spec part = fraction().0.value()
-  spec whole = fraction().1.value()
+// An event's probability, as a numerator and a denominator. Small ones seldom have to become Nats.
+pub type Odds = small(u64, u64) | large(read Nat, read Nat)
 
-  proved require not reader.has_failed, 0 < part < whole, boundary.stands_for(part, whole)
+// Returns whether the event happens. Its probability is strictly between 0 and 1.
+internal inline fn decide<S: Source>(odds: Odds, edit pool: Pool, edit reader: Reader<S>) -> Bool
+    fails Dry | S.Failure {
+  spec part = odds.values().0
+  spec whole = odds.values().1
+
+  proved require not reader.has_failed, 0 < part < whole
   claim fails == reader.has_failed
   claim every stream: List<Bool> {
     if reader.is_reading(stream) {
@@ -35,6 +33,11 @@ internal inline fn decide<S: Source>(
     }
   }
 
+  boundary = match odds {
+    :small(a, b) => Boundary.of(a, b)
+    :large(a, b) => Boundary.of_big(a, b)
+  }
+
   depth = pool.digits_to_draw(1)
   cell = pool.draw_digits(depth, edit reader)
   below = boundary.cells_below(depth)
@@ -44,8 +47,12 @@ internal inline fn decide<S: Source>(
 
   // This is true if below <= cell < above. It's one test, so that it doesn't branch on the answer.
   if cell -% below < above - below {
-    (numerator, denominator) = fraction()
-    return walk_on(two_weights(numerator, denominator), cell, depth, edit reader) == 0
+    weights = match odds {
+      :small(a, b) => two_weights(Nat.from_u64(a), Nat.from_u64(b))
+      :large(a, b) => two_weights(a, b)
+    }
+
+    return walk_on(weights, cell, depth, edit reader) == 0
   }
 
   happens = cell < below
@@ -61,4 +68,11 @@ fn two_weights(numerator: Nat, denominator: Nat) -> Weights {
 
   against = denominator.checked_sub(numerator) else never
   Weights.from_big([numerator, against]) catch _ { never }
+}
+
+spec fn Odds.values(self) -> (Int, Int) {
+  match self {
+    :small(a, b) => (a, b)
+    :large(a, b) => (a.value(), b.value())
+  }
 }

@@ -2,8 +2,6 @@
 // hold and every string of bits. Only the rule says what's right here, and no version of the
 // design.
 
-import big { Nat }
-import ./boundary { Boundary }
 import ./odds { decide }
 import ./tests/script { Script }
 import ./weights { Weights, pick }
@@ -68,14 +66,7 @@ test "a grown pool gives an event its odds, and what it keeps is still uniform" 
   (range, reserve, depth) = each((1, 3, 20), (11, 3, 14), (515, 4, 12), (32_771, 7, 6))
   (part, whole) = each((1, 3), (5, 7), (1, 100))
   found = tally(u64(range), reserve, depth, (edit pool, edit reader) => {
-    Int(
-      decide(
-        Boundary.of(u64(part), u64(whole)),
-        edit pool,
-        edit reader,
-        () => (Nat.from_u64(u64(part)), Nat.from_u64(u64(whole))),
-      )
-    )
+    Int(decide(:small(u64(part), u64(whole)), edit pool, edit reader))
   })
 
   found.expect_fair([whole - part, part], settled_to: 7)
