@@ -64,6 +64,7 @@ pub fn Sampler.bits(edit self, count: Int) -> u64 fails Dry | S.Failure {
   spec start = (old self).bits_used()
 
   require 0 <= count <= 64
+  claim if succeeds { result < 1 << count }
   claim if succeeds {
     @bits_used() == start + count and identical(@pool, old @pool)
   }
