@@ -5,7 +5,15 @@
 set -eu
 
 . test/new_program.sh
-new_program "$package"
+
+# Claims that are proved just to settle a guard aren't in the report. So the program gets a copy in
+# which the pool's claim is false, and would fail if it had to prove that.
+mkdir "$scratch/copy"
+cp ./*.stet "$scratch/copy"
+sed 's/^  claim @value < @range$/& and false/' pool.stet > "$scratch/copy/pool.stet"
+grep -q 'and false$' "$scratch/copy/pool.stet"
+
+new_program "$scratch/copy"
 sed -n '/^```stet$/,/^```$/p' "$package/README.md" | grep -v '^```' > src/main.stet
 stet run src/main.stet
 
@@ -14,3 +22,16 @@ if grep '^Proved' report; then
   echo "an importer has to prove the package's claims"
   exit 1
 fi
+
+# That holds even if it has an index that the claims would settle.
+cat > src/main.stet <<'END'
+import me/fairdraw { ByteSource, Sampler }
+
+fn main() {
+  var sampler = Sampler.new(ByteSource.new(Random.bytes(64)))
+  Console.print(["ann", "bob", "cy"][sampler.below(3)])
+}
+END
+
+stet prove
+stet release
