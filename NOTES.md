@@ -13,6 +13,7 @@
 4. If my source runs dry I get an error, and never an answer that's made from padding or from reused bits.
 5. My bits aren't wasted: a lone draw reads few, and a long run reads hardly more than its outcomes' information. README.md says how much more, which grows with the size of a table of weights.
 6. Every double in [0, 1) can come up, down to the tiniest.
+7. If my program has to prove its own guards, it can rely on a draw's bounds, whatever its source. If it asks for no proofs, it has to prove none of the package's claims.
 
 ## Other rules
 - A source is asked for a chunk only when a draw needs another bit, and never again once it has ended or failed.

@@ -35,6 +35,16 @@ Give each sampler bits of its own. Two samplers that are given one `ByteSource` 
 
 If the source ends before a draw is settled, the draw fails with `Dry`. A failure of the source's own is passed on. After either, every draw from that sampler fails with `Dry`. Some outcomes need more bits than others, so trying a cut-off event, choice or float again would favor the quick ones, and so would dropping it and keeping the rest. Give the sampler enough bits for all of your draws, and have a source wait if its bits are only late.
 
+## In a careful program
+Under `must only panic explicitly`, a program has to prove its own indexes, sums and divisions. It can rely on these, with any source and no check of its own on the answer:
+- `below(limit)` is at least 0 and less than `limit`, and `below_big(limit)` is less than `limit`.
+- `bits(n)` is less than 2^n.
+- `choose` gives an index of the list that the table was made from, and the weight there isn't zero.
+
+So `names[sampler.below(3)]` proves and releases if there are three names, and `names[sampler.below(4)]` is refused if it could be out of range. Where a table is made in one place and used in another, say what you need of its weights, `table.values()`, in a claim or as in `proved require table.values().size == names.size`.
+
+Such a program proves the package's claims again for its own source, which takes some 10 to 30 seconds the first time. One that asks for no proofs doesn't have to prove any of them.
+
 ## Bits and speed
 If a sampler's very first draw is an event or a choice, it stops at the first bit that settles it, so such an event takes 2 bits on average at most, however long its odds are. Later draws also keep a reserve, which grows slowly to at most 63 bits.
 
@@ -75,7 +85,7 @@ These hold at every size and every stage of a run, for a source that gives any c
 - The tries at a limit above 2^39 cover every answer, and overshoot less than once in 2^38.
 - A float is the stream's bits as a real number, rounded down to a double. It takes just the bits that settle that, so its probability is the gap to the next double.
 
-**Nothing impossible comes up.** An integer is at least 0 and below its limit, and a float is in [0, 1). A choice is the index of a weight that isn't zero. Odds of 0 never come true, odds of 1 never come false, and odds above 1 never get an answer. Weights are refused exactly when one is negative or all are zero.
+**Nothing impossible comes up.** An integer is at least 0 and below its limit, `bits(n)` is below 2^n, and a float is in [0, 1). A choice is the index of a weight that isn't zero. Odds of 0 never come true, odds of 1 never come false, and odds above 1 never get an answer. Weights are refused exactly when one is negative or all are zero.
 
 **No index or sum in the package can go out of range,** so unlucky bits can't cause a panic, short of using 2^63 of them in all or 2^56 in one draw. Those two counts, and a caller's arguments, are checked at run time.
 
@@ -94,4 +104,4 @@ These hold at every size and every stage of a run, for a source that gives any c
 - **The number of bits used,** which no proof limits. tests/thrift.tests tries lone draws, and long runs from one seed with tables of up to a million weights.
 - **Size.** test/large.stet tries limits and odds of 100 million bits, a million weights, ten million dice and eight million floats.
 - **Time,** which no proof limits. test/large.stet checks that a new sampler's choice doesn't visit every weight.
-- **Importing.** test/importer.sh runs the example above in a new program, which doesn't have to prove any of this again.
+- **Importing.** test/importer.sh runs the example above in a new program, which doesn't have to prove any of this again. test/bounds.sh has a careful program prove each bound, for any arguments and bits, from a `ByteSource`, a generator and a source of its own. test/careful.sh releases and runs some everyday ones, and checks that an index that can be out of range is refused.

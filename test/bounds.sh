@@ -30,6 +30,13 @@ Device is Source {
   }
 }
 
+// A table that's made elsewhere is known by its `values()`.
+fn pick<S: Source>(edit sampler: Sampler<S>, table: Weights, prizes: [Int]) -> Int {
+  proved require table.values().size == prizes.size
+
+  prizes[sampler.choose(table)]
+}
+
 // Each `never` has to be proved unreachable.
 fn draw_each<S: Source>(take source: S, count: Int, limit: Int, shares: [Int], big_shares: [Nat]) {
   require 0 <= count <= 64, limit >= 1
@@ -46,6 +53,7 @@ fn draw_each<S: Source>(take source: S, count: Int, limit: Int, shares: [Int], b
   if drawn < 0 or drawn >= limit { never }
 
   if shares[sampler.choose(Weights.new(shares))] == 0 { never }
+  _ = pick(edit sampler, Weights.new(shares), shares)
 
   big_limit = big_shares[sampler.choose(Weights.from_big(big_shares))]
   if big_limit.is_zero() { never }
