@@ -1,21 +1,19 @@
 # Notes
 
 ## Open questions
-- **What does "never a biased answer" ask of a source that runs dry?** We take it to mean that an answer is only given once the bits have settled it, so it's the answer that any longer stream would have given. It could also mean that the answers are exact among just the draws that happened to finish. That holds for integers. It can't hold for a draw that stops at the first digit that settles it: with one bit, a chance of 1/3 either says no or fails. So a caller who uses up a source shouldn't drop the failed draw and count the rest as a fair sample. Doing so makes `chance(1, 10)` come true 8.6% of the time from sources of one byte, and 9.9% from four.
-- **What is an exactly distributed "fraction"?** We take it to be the "events with exact fractional odds" of the next paragraph. A uniform fraction with denominator d is an integer below d, over d.
-- **Should giving one `ByteSource` to two samplers be an error?** Today each silently gets a copy, and they use the same bits. Making the type unique would stop that from compiling, but would break callers who replay a source on purpose, and wouldn't cover a seeded generator.
-- **Does a table need to be quick to make from one huge weight and very many small ones?** Today a weight of a million bits, followed by 100,000 weights of 1, takes 5 seconds. With the huge one last, it takes 5 ms. Avoiding that would need a more intricate way to find the boundaries.
+None.
 
 ## Rules that must always hold
 1. Given fair bits, each outcome has exactly its stated probability, whatever was drawn before it.
 2. I never get an impossible outcome: one of zero weight, an integer at or above its limit, or a float outside [0, 1).
 3. The same bits always give me the same draws, however my source hands them over.
-4. If my source runs dry I get an error, and never an answer that's made from padding or from reused bits.
+4. I get an answer only once the bits have settled it, so it's the one that any longer stream would have given. If my source runs dry before that, I get an error, and never an answer that's made from padding or from reused bits.
 5. My bits aren't wasted: a lone draw reads few, and a long run reads hardly more than its outcomes' information. README.md says how much more, which grows with the size of a table of weights.
 6. Every double in [0, 1) can come up, down to the tiniest.
 7. If my program has to prove its own guards, it can rely on a draw's bounds, whatever its source. If it asks for no proofs, it has to prove none of the package's claims.
 
 ## Other rules
+- A "fraction" in SPEC.md is an event with exact fractional odds.
 - A source is asked for a chunk only when a draw needs another bit, and never again once it has ended or failed.
 - With fair bits, a choice doesn't search its whole table, however new its sampler is.
 - A draw with only one possible outcome takes no bits, though it still fails once the sampler has.

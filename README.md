@@ -31,9 +31,9 @@ The `big` forms take `big.Nat`s of any length. A limit below 1, or odds that are
 ## Sources
 A source is a `ByteSource`, a seeded `random.new(seed)`, or any type of yours that meets `Source` by handing over 1 to 64 bits at a time. demo/main.stet makes one from the system's random bits, which never runs dry. Run it with `stet run demo/main.stet`.
 
-Give each sampler bits of its own. Two samplers that are given one `ByteSource` or generator each get a copy of it, and so use the same bits.
+Give each sampler bits of its own. Two samplers that are given one `ByteSource` or generator each get a copy of it, and so use the same bits. That's only what you want if you're replaying a source.
 
-If the source ends before a draw is settled, the draw fails with `Dry`. A failure of the source's own is passed on. After either, every draw from that sampler fails with `Dry`. Some outcomes need more bits than others, so trying a cut-off event, choice or float again would favor the quick ones, and so would dropping it and keeping the rest. Give the sampler enough bits for all of your draws, and have a source wait if its bits are only late.
+A draw gives an answer only once the bits have settled it. If the source ends before that, the draw fails with `Dry`. A failure of the source's own is passed on. After either, every draw from that sampler fails with `Dry`. Some outcomes need more bits than others, so trying a cut-off event, choice or float again would favor the quick ones, and so would dropping it and keeping the rest. From sources of one byte, that makes `chance(1, 10)` come true 8.6% of the time. Give the sampler enough bits for all of your draws, and have a source wait if its bits are only late.
 
 ## In a careful program
 Under `must only panic explicitly`, a program has to prove its own indexes, sums and divisions. It can rely on these, with any source and no check of its own on the answer:
