@@ -273,6 +273,8 @@ pub fn Sampler.chance_big(edit self, numerator: Nat, denominator: Nat) -> Bool
   if numerator.compare(denominator) > 0 { panic("the numerator is larger than the denominator") }
 
   @reader.check_usable()
+
+  // Two Nats that differ have different values. An importer's proof doesn't find that by itself.
   proof numerator.equals_by_value(denominator)
   if numerator.is_zero() or numerator == denominator { return not numerator.is_zero() }
 

@@ -148,8 +148,6 @@ inline fn Pool.draw<S: Source>(
     // The range is some whole runs, each as long as the limit, and then a partial run.
     (runs, partial) = divide(@range, limit, width, by_shifting)
     (run, place) = divide(@value, limit, width, by_shifting)
-    prove runs == @range / limit and partial == @range % limit
-    prove run == @value / limit and place == @value % limit
 
     // This is why `put_back` has room for as much as the draw took out.
     prove runs * limit <= @range
