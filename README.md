@@ -23,10 +23,20 @@ fn main() {
 | `chance(a, b)`, `chance_big(a, b)` | True with the probability a/b |
 | `choose(weights)` | An index, in proportion to its weight. Make the table once, with `Weights.new` or `Weights.from_big` |
 | `float()` | A uniform real in [0, 1), rounded down to a double. Any such double can come up, down to 2^-1074 and 0 |
+| `shuffle(edit items)` | The same items, in place, with every order equally likely |
 | `bits(count)` | The next 0 to 64 bits, as they are |
 | `bits_used()` | How many bits the draws have taken |
 
 The `big` forms take `big.Nat`s of any length. A limit below 1, or odds that aren't from 0 to 1, is a caller's mistake and panics. Weights that are negative or all zero fail with `BadWeights`. Making a table takes time in proportion to the number of weights times the length of their sum. The time that a draw takes depends on its answer, so it doesn't hide a secret from someone who can time it.
+
+## Shuffles
+To replay a shuffle of n items from integer draws, do this with the same bits. It takes just the bits that `shuffle` does, and leaves later draws the same.
+
+```text
+for place in 0..n { items.swap(place, place + sampler.below(n - place)) }
+```
+
+`shuffle` makes all of those draws before it moves anything, so if it fails, the list is as it was. A seeded generator has only 2^64 seeds, which can't reach every order of more than 20 items.
 
 ## Sources
 A source is a `ByteSource`, a seeded `random.new(seed)`, or any type of yours that meets `Source` by handing over 1 to 64 bits at a time. demo/main.stet makes one from the system's random bits, which never runs dry. Run it with `stet run demo/main.stet`.

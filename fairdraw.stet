@@ -339,6 +339,21 @@ pub fn Sampler.float(edit self) -> F64 fails Dry | S.Failure {
   F64.from_bits(bits)
 }
 
+// Puts the items in an order that's exactly as likely as any other. If it fails, none has moved.
+pub fn Sampler.shuffle<S, T: Any>(edit self, edit items: [T]) fails Dry | S.Failure {
+  partners = @draw_partners(items.size, items.size)
+  for place, partner in partners { items.swap(place, partner) }
+}
+
+// For each of the first `count` places of `limit`, draws the one that a shuffle swaps it with. That
+// is any place from itself on.
+fn Sampler.draw_partners(edit self, count: Int, limit: Int) -> List<Int> fails Dry | S.Failure {
+  @reader.check_usable()
+  var partners = List<Int>()
+  for place in 0..count { partners.push(place + @below(limit - place)) }
+  partners
+}
+
 // Whether a draw began with a working sampler, and `stream` could be all of its source's bits.
 spec fn Sampler.has_read(self, stream: [Bool], since: Sampler<S>) -> Bool {
   not since.reader.has_failed and @reader.is_reading(stream)

@@ -76,12 +76,15 @@ type Route =
   | event
   | big_event
   | choice
+  | shuffle
   | float
   | no_bits
   | only_integer
   | sure_event
   | impossible_big_event
   | sure_choice
+  | empty_shuffle
+  | lone_shuffle
 
 fn draw(edit sampler: Sampler<Flaky>, route: Route) {
   match route {
@@ -94,13 +97,21 @@ fn draw(edit sampler: Sampler<Flaky>, route: Route) {
     :event => _ = sampler.chance(999, 1000)
     :big_event => _ = sampler.chance_big(Nat.from_u64(999), Nat.from_u64(1000))
     :choice => _ = sampler.choose(Weights.new([999, 1]))
+    :shuffle => shuffle(edit sampler, 9)
     :float => _ = sampler.float()
     :no_bits => _ = sampler.bits(0)
     :only_integer => _ = sampler.below(1)
     :sure_event => _ = sampler.chance(1, 1)
     :impossible_big_event => _ = sampler.chance_big(Nat.zero(), Nat.from_u64(1))
     :sure_choice => _ = sampler.choose(Weights.new([0, 1]))
+    :empty_shuffle => shuffle(edit sampler, 0)
+    :lone_shuffle => shuffle(edit sampler, 1)
   }
+}
+
+fn shuffle(edit sampler: Sampler<Flaky>, size: Size) {
+  var items = List.filled(size, 0)
+  sampler.shuffle(edit items)
 }
 
 test "after any draw is cut off, every draw fails, though the source works again" {
@@ -114,4 +125,15 @@ test "after any draw is cut off, every draw fails, though the source works again
 
   for later in Route.all { expect draw(edit sampler, later) fails Dry {} }
   expect sampler.bits_used() == 8
+}
+
+test "a shuffle whose source ends or fails partway moves nothing" {
+  outage = each(Outage.all)
+  var sampler = Sampler.new(Flaky { outage }), items = [0, 1, 2, 3, 4, 5, 6, 7]
+  match outage {
+    :ends => expect sampler.shuffle(edit items) fails Dry {}
+    :breaks => expect sampler.shuffle(edit items) fails Unplugged {}
+  }
+
+  expect items == [0, 1, 2, 3, 4, 5, 6, 7]
 }
