@@ -24,19 +24,21 @@ fn main() {
 | `choose(weights)` | An index, in proportion to its weight. Make the table once, with `Weights.new` or `Weights.from_big` |
 | `float()` | A uniform real in [0, 1), rounded down to a double. Any such double can come up, down to 2^-1074 and 0 |
 | `shuffle(edit items)` | The same items, in place, with every order equally likely |
+| `deal(count, limit)`, `deal_big(count, limit)` | That many different integers from 0 to `limit - 1`, with every ordered selection equally likely |
 | `bits(count)` | The next 0 to 64 bits, as they are |
 | `bits_used()` | How many bits the draws have taken |
 
-The `big` forms take `big.Nat`s of any length. A limit below 1, or odds that aren't from 0 to 1, is a caller's mistake and panics. Weights that are negative or all zero fail with `BadWeights`. Making a table takes time in proportion to the number of weights times the length of their sum. The time that a draw takes depends on its answer, so it doesn't hide a secret from someone who can time it.
+The `big` forms take `big.Nat`s of any length. A limit below 1, odds that aren't from 0 to 1, or a count that's below 0 or above a deal's limit, is a caller's mistake and panics. A deal of 0 may have a limit of 0. Weights that are negative or all zero fail with `BadWeights`. Making a table takes time in proportion to the number of weights times the length of their sum. The time that a draw takes depends on its answer, so it doesn't hide a secret from someone who can time it.
 
-## Shuffles
-To replay a shuffle of n items from integer draws, do this with the same bits. It takes just the bits that `shuffle` does, and leaves later draws the same.
+## Shuffles and deals
+An auditor can replay either from integer draws. A shuffle of n items has a count and a limit of n, and a deal starts from the list of 0 to `limit - 1`.
+1. For each `place` from 0 to `count - 1`, in that order, draw `partner[place] = place + below(limit - place)`. `below_big` gives the same draws, and `below(1)` takes no bits.
+2. For each `place` in the same order, swap the items at `place` and `partner[place]`.
+3. The answer is the first `count` items.
 
-```text
-for place in 0..n { items.swap(place, place + sampler.below(n - place)) }
-```
+They take just the bits that those draws do, and leave later draws the same. So asking for a longer deal never changes how it starts. To replay a deal whose list is too long to make, find its item i like this: start with `x = partner[i]`, and for each `place` from i - 1 down to 0, set `x = place` if `partner[place] == x`.
 
-`shuffle` makes all of those draws before it moves anything, so if it fails, the list is as it was. A seeded generator has only 2^64 seeds, which can't reach every order of more than 20 items.
+A deal's time and memory grow with its count, and only with the number of digits in its limit. A shuffle takes any kind of item, and needs 8 bytes for each. It makes all of its draws before it moves anything, so if it fails, the list is as it was. A seeded generator has only 2^64 seeds, which can't reach every order of more than 20 items.
 
 ## Sources
 A source is a `ByteSource`, a seeded `random.new(seed)`, or any type of yours that meets `Source` by handing over 1 to 64 bits at a time. demo/main.stet makes one from the system's random bits, which never runs dry. Run it with `stet run demo/main.stet`.

@@ -3,6 +3,7 @@
 pub module
 
 import big { Nat, limbs_value }
+import ./deals { dealt_by, dealt_by_big }
 import ./model {
   Drawn, State, choice, event, high_limit, integer, is_gap_above, is_short_of_a_double,
   narrow_integer, wide_integer,
@@ -343,6 +344,34 @@ pub fn Sampler.float(edit self) -> F64 fails Dry | S.Failure {
 pub fn Sampler.shuffle<S, T: Any>(edit self, edit items: [T]) fails Dry | S.Failure {
   partners = @draw_partners(items.size, items.size)
   for place, partner in partners { items.swap(place, partner) }
+}
+
+// Returns `count` different integers from 0 to `limit - 1`, with every ordered selection equally
+// likely. They're the start of the list that `shuffle` would make of all those integers, but the
+// time and memory depend only on the count.
+pub fn Sampler.deal(edit self, count: Int, limit: Int) -> List<Int> fails Dry | S.Failure {
+  require 0 <= count <= limit
+
+  dealt_by(@draw_partners(count, limit))
+}
+
+// The same as `deal`, for a limit of any length. For a limit that fits in an Int, the two give the
+// same draws. It panics if the count is above the limit.
+pub fn Sampler.deal_big(edit self, count: Int, limit: Nat) -> List<Nat> fails Dry | S.Failure {
+  require count >= 0
+
+  // This isn't a `require`, for the same reason as in `chance_big`.
+  if Nat.from_u64(u64(count)).compare(limit) > 0 { panic("the count is above the limit") }
+
+  @reader.check_usable()
+  var partners = List<Nat>()
+  for at in 0..count {
+    place = Nat.from_u64(u64(at))
+    places_left = limit.checked_sub(place) else never
+    partners.push(place.add(@below_big(places_left)))
+  }
+
+  dealt_by_big(partners)
 }
 
 // For each of the first `count` places of `limit`, draws the one that a shuffle swaps it with. That

@@ -46,3 +46,14 @@ test "a count of bits that isn't from 0 to 64 panics" {
   count = each(-1, 65)
   expect panics((edit sampler) => _ = sampler.bits(count))
 }
+
+test "a deal panics if its count is below 0 or above its limit" {
+  (count, limit) = each((6, 5), (1, 0), (-1, 5), (-1, 0), (Int.max_value(), 5))
+  expect panics((edit sampler) => _ = sampler.deal(count, limit))
+  expect panics((edit sampler) => _ = sampler.deal_big(count, nat(limit)))
+}
+
+test "a deal of nothing panics if its limit is negative" {
+  limit = each(-1, Int.min_value())
+  expect panics((edit sampler) => _ = sampler.deal(0, limit))
+}

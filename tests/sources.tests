@@ -77,6 +77,8 @@ type Route =
   | big_event
   | choice
   | shuffle
+  | deal
+  | big_deal
   | float
   | no_bits
   | only_integer
@@ -85,6 +87,8 @@ type Route =
   | sure_choice
   | empty_shuffle
   | lone_shuffle
+  | empty_deal
+  | empty_big_deal
 
 fn draw(edit sampler: Sampler<Flaky>, route: Route) {
   match route {
@@ -98,6 +102,8 @@ fn draw(edit sampler: Sampler<Flaky>, route: Route) {
     :big_event => _ = sampler.chance_big(Nat.from_u64(999), Nat.from_u64(1000))
     :choice => _ = sampler.choose(Weights.new([999, 1]))
     :shuffle => shuffle(edit sampler, 9)
+    :deal => _ = sampler.deal(3, 8)
+    :big_deal => _ = sampler.deal_big(3, Nat.from_u64(8))
     :float => _ = sampler.float()
     :no_bits => _ = sampler.bits(0)
     :only_integer => _ = sampler.below(1)
@@ -106,6 +112,8 @@ fn draw(edit sampler: Sampler<Flaky>, route: Route) {
     :sure_choice => _ = sampler.choose(Weights.new([0, 1]))
     :empty_shuffle => shuffle(edit sampler, 0)
     :lone_shuffle => shuffle(edit sampler, 1)
+    :empty_deal => _ = sampler.deal(0, 0)
+    :empty_big_deal => _ = sampler.deal_big(0, Nat.zero())
   }
 }
 
