@@ -40,6 +40,19 @@ They take just the bits that those draws do, and leave later draws the same. So 
 
 A deal's time and memory grow with its count, and only with the number of digits in its limit. A shuffle takes any kind of item, and needs 8 bytes for each. It makes all of its draws before it moves anything, so if it fails, the list is as it was. A seeded generator has only 2^64 seeds, which can't reach every order of more than 20 items.
 
+## Urns
+An `Urn` holds weights that can change between draws. It may be empty or all zero, and its entries keep their indexes.
+
+| Call | What it does |
+|-|-|
+| `Urn.new(weights)`, `Urn.from_big(weights)` | Makes one |
+| `size()`, `count_above_zero()` | Count its entries, or those whose weight is above zero |
+| `weight(index)`, `total()` | Give one weight, or the sum of them all, as a `Nat` |
+| `set(index, weight)`, `set_big(index, weight)` | Change a weight |
+| `add(weight)`, `add_big(weight)` | Add an entry at the end |
+
+A negative weight fails with `BadWeights`, and changes nothing. An index that's out of range is a caller's mistake, and panics.
+
 ## Sources
 A source is a `ByteSource`, a seeded `random.new(seed)`, or any type of yours that meets `Source` by handing over 1 to 64 bits at a time. demo/main.stet makes one from the system's random bits, which never runs dry. Run it with `stet run demo/main.stet`.
 

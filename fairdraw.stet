@@ -16,6 +16,7 @@ import ./stream {
   appends_digits, followed_by, follows_in_two, number_at, number_splits, power_is_shift,
   width_is_size,
 }
+import ./urn
 import ./weights { pick }
 
 pub trait Source = source.Source
@@ -24,6 +25,7 @@ pub type ByteSource = source.ByteSource
 pub type Dry = source.Dry
 pub type Weights = weights.Weights
 pub type BadWeights = weights.BadWeights
+pub type Urn = urn.Urn
 
 // A double stores this many binary digits after its leading one.
 const fraction_bits = 52

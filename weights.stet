@@ -293,7 +293,7 @@ fn sum_of(weights: [Nat]) -> Nat {
   sum
 }
 
-fn to_nats(weights: [Int]) -> List<Nat> {
+internal fn to_nats(weights: [Int]) -> List<Nat> {
   proved require every weight in weights { weight >= 0 }
   claim values_of(result) == weights
 

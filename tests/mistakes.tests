@@ -1,13 +1,13 @@
 // A draw whose arguments give no probabilities has no right answer, so it has to panic.
 
 import big { Nat }
-import fairdraw { Dry, Sampler }
+import fairdraw { BadWeights, Dry, Sampler, Urn }
 import random { Rng }
 import sim
 import tasks
 import ./plain { nat }
 
-fn panics(draw: concurrent fn(edit Sampler<Rng>) fails Dry) -> Bool {
+fn panics(draw: concurrent fn(edit Sampler<Rng>) fails Dry | BadWeights) -> Bool {
   sim.allow_panics(1)
   tasks.isolated(() => {
     var sampler = Sampler.new(random.new(1))
@@ -56,4 +56,19 @@ test "a deal panics if its count is below 0 or above its limit" {
 test "a deal of nothing panics if its limit is negative" {
   limit = each(-1, Int.min_value())
   expect panics((edit sampler) => _ = sampler.deal(0, limit))
+}
+
+// An urn of three has room for a fourth, which mustn't be in reach.
+test "an index that isn't one of an urn's panics" {
+  index = each(-1, 3, 4, Int.max_value())
+  expect panics((edit _) => _ = Urn.new([1, 2, 3]).weight(index))
+  expect panics((edit _) => {
+    var urn = Urn.new([1, 2, 3])
+    urn.set(index, 1)
+  })
+
+  expect panics((edit _) => {
+    var urn = Urn.new([1, 2, 3])
+    urn.set_big(index, nat(1))
+  })
 }
