@@ -16,7 +16,7 @@ import ./stream {
   appends_digits, followed_by, follows_in_two, number_at, number_splits, power_is_shift,
   width_is_size,
 }
-import ./urn
+import ./urn as urns
 import ./weights { pick }
 
 pub trait Source = source.Source
@@ -25,7 +25,8 @@ pub type ByteSource = source.ByteSource
 pub type Dry = source.Dry
 pub type Weights = weights.Weights
 pub type BadWeights = weights.BadWeights
-pub type Urn = urn.Urn
+pub type Urn = urns.Urn
+pub type TooFewEntries = urns.TooFewEntries
 
 // A double stores this many binary digits after its leading one.
 const fraction_bits = 52
@@ -39,7 +40,8 @@ const subnormal_zeros = 1022
 // of the source's own. After either, every draw fails with Dry.
 pub unique type Sampler<S: Source> { reader: Reader<S>, pool: Pool }
   // A draw fails just when the source has let the sampler down, and from then on every draw does.
-  claim every pub method { fails == @reader.has_failed }
+  // A draw from an urn also fails if that has too few entries, so it has its own claim.
+  claim every pub method except [draw] { fails == @reader.has_failed }
   claim every pub method {
     if old @reader.has_failed { fails Dry }
   }
@@ -383,6 +385,17 @@ fn Sampler.draw_partners(edit self, count: Int, limit: Int) -> List<Int> fails D
   var partners = List<Int>()
   for place in 0..count { partners.push(place + @below(limit - place)) }
   partners
+}
+
+// Returns the index of one of the urn's entries. It gives the same answer, and takes the same bits,
+// as `choose` would with a new table of the urn's weights. If they're all zero, it takes no bits
+// and the sampler can still be used.
+pub fn Sampler.draw(edit self, urn: Urn) -> Size fails Dry | TooFewEntries | S.Failure {
+  claim fails == (@reader.has_failed or urn.count_above_zero() == 0)
+
+  @reader.check_usable()
+  urn.check_enough(1)
+  urn.pick(edit @pool, edit @reader)
 }
 
 // Whether a draw began with a working sampler, and `stream` could be all of its source's bits.

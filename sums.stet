@@ -62,3 +62,21 @@ pub fn SumTree.push(edit self, take weight: Nat) {
   @size += 1
   _ = @set(@size - 1, weight)
 }
+
+// With the weights laid end to end from 0, entry `index` covers `start` up to but not `end`.
+pub data Span { index: Size, start: Nat, end: Nat }
+
+// Returns the span that covers a point, which has to be below the total.
+internal fn SumTree.span_at(self, point: Nat) -> Span {
+  var node = 1, offset = copy point
+  while node < @capacity {
+    node *= 2
+    if offset.checked_sub(@nodes[node]) is some(rest) {
+      offset = rest
+      node += 1
+    }
+  }
+
+  start = point.checked_sub(offset) else never
+  Span { index: node - @capacity, end: start.add(@nodes[node]), start }
+}

@@ -1,8 +1,22 @@
-// Weights that can change between draws.
+// An urn, and the walk along binary digits that picks one of its entries. boundary.stet explains
+// intervals and cells.
 
 import big { Nat }
-import ./sums { SumTree }
+import ./boundary { Boundary, Depth }
+import ./pool { Pool }
+import ./reader { Reader }
+import ./source { Dry, Source }
+import ./sums { Span, SumTree }
 import ./weights { BadWeights, to_nats }
+
+// An urn was asked for more winners than it has weights above zero. One index is one winner.
+pub data TooFewEntries { asked: Int, above_zero: Size }
+
+TooFewEntries is Shown {
+  fn text(self) -> Text {
+    "the urn was asked for {@asked}, but has {@above_zero.with_noun("weight", "weights")} above zero"
+  }
+}
 
 // Weights that can change between draws. It may be empty or all zero, and its entries keep their
 // indexes. A change takes time in proportion to the logarithm of its size.
@@ -65,4 +79,56 @@ pub fn Urn.add_big(edit self, take weight: Nat) {
   added = Int(not weight.is_zero())
   @sums.push(weight)
   @above_zero += added
+}
+
+// Every draw from an urn checks this before it takes any bits.
+internal fn Urn.check_enough(self, asked: Int) fails TooFewEntries {
+  if asked > @above_zero { fail TooFewEntries { asked, above_zero: @above_zero } }
+}
+
+// Picks an entry just as `weights.pick` would from a table, but works out only the two boundaries
+// that it needs. Some weight has to be above zero.
+internal fn Urn.pick<S: Source>(self, edit pool: Pool, edit reader: Reader<S>) -> Size
+    fails Dry | S.Failure {
+  if @above_zero == 1 { return @sums.span_at(Nat.zero()).index }
+
+  total = @sums.total()
+  depth = pool.digits_to_draw((@size() - 1).bit_width())
+  cell = pool.draw_digits(depth, edit reader)
+  span = @sums.span_at(total.mul(Nat.from_u64(cell)).shr(depth))
+  first = Boundary.of_big(span.start, total).first_cell_above(depth)
+  end = Boundary.of_big(span.end, total).cells_below(depth)
+  if cell >= end { return walk_on(@sums, span, cell, depth, edit reader) }
+
+  pool.put_back(cell - first, end - first)
+  span.index
+}
+
+// Finishes a draw whose cell starts in `first_span` and ends beyond it, by reading one more digit
+// at a time. It's `weights.walk_exactly`, with a search of the tree in place of a scan.
+fn walk_on<S: Source>(
+  sums: SumTree,
+  take first_span: Span,
+  cell: u64,
+  first_depth: Depth,
+  edit reader: Reader<S>,
+) -> Size fails Dry | S.Failure {
+  // Lengths are scaled so that a cell is always `total` long. `gap` is the distance from the start
+  // of the cell to the end of the span, so it stays short however many digits are read.
+  total = sums.total().to_integer()
+  var span = first_span, depth: Size = first_depth
+  var gap = span.end.shl(depth).to_integer().sub(total.mul_int(Int(cell)))
+  while gap.compare(total) < 0 {
+    depth = Size.of(depth + 1) else panic("a draw can follow only 2^56 digits")
+    gap = gap.shl(1)
+    if reader.read_bits(1) == 1 { gap = gap.sub(total) }
+    if gap.sign() <= 0 {
+      next = sums.span_at(span.end.add(gap.magnitude.shr(depth)))
+      passed = next.end.checked_sub(span.end) else never
+      gap = gap.add(passed.shl(depth).to_integer())
+      span = next
+    }
+  }
+
+  span.index
 }

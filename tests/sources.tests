@@ -1,5 +1,5 @@
 import big { Nat }
-import fairdraw { ByteSource, Chunk, Dry, Sampler, Source, Weights }
+import fairdraw { ByteSource, Chunk, Dry, Sampler, Source, Urn, Weights }
 import random
 import ./script { ChunkSize, bits_of, bits_of_words, playing }
 
@@ -79,6 +79,7 @@ type Route =
   | shuffle
   | deal
   | big_deal
+  | from_urn
   | float
   | no_bits
   | only_integer
@@ -89,6 +90,8 @@ type Route =
   | lone_shuffle
   | empty_deal
   | empty_big_deal
+  | from_sure_urn
+  | from_empty_urn
 
 fn draw(edit sampler: Sampler<Flaky>, route: Route) {
   match route {
@@ -104,6 +107,7 @@ fn draw(edit sampler: Sampler<Flaky>, route: Route) {
     :shuffle => shuffle(edit sampler, 9)
     :deal => _ = sampler.deal(3, 8)
     :big_deal => _ = sampler.deal_big(3, Nat.from_u64(8))
+    :from_urn => _ = sampler.draw(Urn.new([999, 1]))
     :float => _ = sampler.float()
     :no_bits => _ = sampler.bits(0)
     :only_integer => _ = sampler.below(1)
@@ -114,6 +118,8 @@ fn draw(edit sampler: Sampler<Flaky>, route: Route) {
     :lone_shuffle => shuffle(edit sampler, 1)
     :empty_deal => _ = sampler.deal(0, 0)
     :empty_big_deal => _ = sampler.deal_big(0, Nat.zero())
+    :from_sure_urn => _ = sampler.draw(Urn.new([0, 1]))
+    :from_empty_urn => _ = sampler.draw(Urn.new([]))
   }
 }
 
