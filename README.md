@@ -26,6 +26,7 @@ fn main() {
 | `shuffle(edit items)` | The same items, in place, with every order equally likely |
 | `deal(count, limit)`, `deal_big(count, limit)` | That many different integers from 0 to `limit - 1`, with every ordered selection equally likely |
 | `draw(urn)` | An index, in proportion to its weight in an urn, which is left as it is |
+| `draw_winners(edit urn, count)` | That many indexes of an urn, in order. Each one's weight becomes zero before the next is drawn |
 | `bits(count)` | The next 0 to 64 bits, as they are |
 | `bits_used()` | How many bits the draws have taken |
 
@@ -52,9 +53,11 @@ An `Urn` holds weights that can change between draws. It may be empty or all zer
 | `set(index, weight)`, `set_big(index, weight)` | Change a weight |
 | `add(weight)`, `add_big(weight)` | Add an entry at the end |
 
-A negative weight fails with `BadWeights`, and changes nothing. An index that's out of range is a caller's mistake, and panics.
+A negative weight fails with `BadWeights`, and changes nothing. An index that's out of range, or a negative count of winners, is a caller's mistake, and panics.
 
-Each draw from an urn gives the same index, takes the same bits and leaves later draws the same as `choose` would, with a new table of the urn's present weights, zeros included. If none is above zero, it fails with `TooFewEntries`. That takes no bits, and the sampler can still be used.
+Each draw from an urn gives the same index, takes the same bits and leaves later draws the same as `choose` would, with a new table of the urn's present weights, zeros included. So a raffle that remakes its table for each winner replays with the same winners.
+
+Asking for more winners than there are weights above zero, or for one index when there's none, fails with `TooFewEntries`. That takes no bits, and the sampler can still be used. Whatever a draw fails with, it gives no winners and leaves the urn as it was.
 
 ## Sources
 A source is a `ByteSource`, a seeded `random.new(seed)`, or any type of yours that meets `Source` by handing over 1 to 64 bits at a time. demo/main.stet makes one from the system's random bits, which never runs dry. Run it with `stet run demo/main.stet`.

@@ -41,7 +41,7 @@ const subnormal_zeros = 1022
 pub unique type Sampler<S: Source> { reader: Reader<S>, pool: Pool }
   // A draw fails just when the source has let the sampler down, and from then on every draw does.
   // A draw from an urn also fails if that has too few entries, so it has its own claim.
-  claim every pub method except [draw] { fails == @reader.has_failed }
+  claim every pub method except [draw, draw_winners] { fails == @reader.has_failed }
   claim every pub method {
     if old @reader.has_failed { fails Dry }
   }
@@ -396,6 +396,19 @@ pub fn Sampler.draw(edit self, urn: Urn) -> Size fails Dry | TooFewEntries | S.F
   @reader.check_usable()
   urn.check_enough(1)
   urn.pick(edit @pool, edit @reader)
+}
+
+// Returns `count` different indexes of the urn, in the order that they won. Each is a `draw`, after
+// which the winner's weight becomes zero. If it fails, the urn is as it was. If that's because too
+// few weights are above zero, it takes no bits and the sampler can still be used.
+pub fn Sampler.draw_winners(edit self, edit urn: Urn, count: Int) -> List<Size>
+    fails Dry | TooFewEntries | S.Failure {
+  require count >= 0
+  claim fails == (@reader.has_failed or (old urn).count_above_zero() < count)
+
+  @reader.check_usable()
+  urn.check_enough(count)
+  urn.pick_winners(count, edit @pool, edit @reader)
 }
 
 // Whether a draw began with a working sampler, and `stream` could be all of its source's bits.

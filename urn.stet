@@ -62,9 +62,15 @@ pub fn Urn.set(edit self, index: Int, weight: Int) fails BadWeights {
 pub fn Urn.set_big(edit self, index: Int, take weight: Nat) {
   require 0 <= index < @size()
 
+  _ = @exchange(index, weight)
+}
+
+// Changes one entry's weight, and returns what it was.
+fn Urn.exchange(edit self, index: Size, take weight: Nat) -> Nat {
   added = Int(not weight.is_zero())
-  removed = Int(not @sums.set(index, weight).is_zero())
-  @above_zero += added - removed
+  before = @sums.set(index, weight)
+  @above_zero += added - Int(not before.is_zero())
+  before
 }
 
 // Adds an entry at the end. A negative weight is refused, and changes nothing. Each time the size
@@ -84,6 +90,32 @@ pub fn Urn.add_big(edit self, take weight: Nat) {
 // Every draw from an urn checks this before it takes any bits.
 internal fn Urn.check_enough(self, asked: Int) fails TooFewEntries {
   if asked > @above_zero { fail TooFewEntries { asked, above_zero: @above_zero } }
+}
+
+// Picks `count` entries in turn, and sets each one's weight to zero. There have to be enough.
+internal fn Urn.pick_winners<S: Source>(
+  edit self,
+  count: Size,
+  edit pool: Pool,
+  edit reader: Reader<S>,
+) -> List<Size> fails Dry | S.Failure {
+  var winners = List<Size>(), their_weights = List<Nat>()
+  for _ in 0..count {
+    winner = @pick(edit pool, edit reader) catch failure {
+      @restore(winners, their_weights)
+      fail failure
+    }
+
+    winners.push(winner)
+    their_weights.push(@exchange(winner, Nat.zero()))
+  }
+
+  winners
+}
+
+// Gives some winners their weights back.
+fn Urn.restore(edit self, winners: [Size], their_weights: [Nat]) {
+  for at, winner in reverse winners { _ = @exchange(winner, their_weights[at]) }
 }
 
 // Picks an entry just as `weights.pick` would from a table, but works out only the two boundaries

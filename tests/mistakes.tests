@@ -1,13 +1,13 @@
 // A draw whose arguments give no probabilities has no right answer, so it has to panic.
 
 import big { Nat }
-import fairdraw { BadWeights, Dry, Sampler, Urn }
+import fairdraw { BadWeights, Dry, Sampler, TooFewEntries, Urn }
 import random { Rng }
 import sim
 import tasks
 import ./plain { nat }
 
-fn panics(draw: concurrent fn(edit Sampler<Rng>) fails Dry | BadWeights) -> Bool {
+fn panics(draw: concurrent fn(edit Sampler<Rng>) fails Dry | BadWeights | TooFewEntries) -> Bool {
   sim.allow_panics(1)
   tasks.isolated(() => {
     var sampler = Sampler.new(random.new(1))
@@ -70,5 +70,13 @@ test "an index that isn't one of an urn's panics" {
   expect panics((edit _) => {
     var urn = Urn.new([1, 2, 3])
     urn.set_big(index, nat(1))
+  })
+}
+
+test "a negative count of winners panics" {
+  count = each(-1, Int.min_value())
+  expect panics((edit sampler) => {
+    var urn = Urn.new([1, 2, 3])
+    _ = sampler.draw_winners(edit urn, count)
   })
 }

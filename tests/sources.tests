@@ -80,6 +80,7 @@ type Route =
   | deal
   | big_deal
   | from_urn
+  | winners
   | float
   | no_bits
   | only_integer
@@ -92,6 +93,8 @@ type Route =
   | empty_big_deal
   | from_sure_urn
   | from_empty_urn
+  | no_winners
+  | too_many_winners
 
 fn draw(edit sampler: Sampler<Flaky>, route: Route) {
   match route {
@@ -108,6 +111,7 @@ fn draw(edit sampler: Sampler<Flaky>, route: Route) {
     :deal => _ = sampler.deal(3, 8)
     :big_deal => _ = sampler.deal_big(3, Nat.from_u64(8))
     :from_urn => _ = sampler.draw(Urn.new([999, 1]))
+    :winners => raffle(edit sampler, [999, 1], 2)
     :float => _ = sampler.float()
     :no_bits => _ = sampler.bits(0)
     :only_integer => _ = sampler.below(1)
@@ -120,7 +124,14 @@ fn draw(edit sampler: Sampler<Flaky>, route: Route) {
     :empty_big_deal => _ = sampler.deal_big(0, Nat.zero())
     :from_sure_urn => _ = sampler.draw(Urn.new([0, 1]))
     :from_empty_urn => _ = sampler.draw(Urn.new([]))
+    :no_winners => raffle(edit sampler, [], 0)
+    :too_many_winners => raffle(edit sampler, [1], 2)
   }
+}
+
+fn raffle(edit sampler: Sampler<Flaky>, weights: [Int], count: Size) {
+  var urn = Urn.new(weights)
+  _ = sampler.draw_winners(edit urn, count)
 }
 
 fn shuffle(edit sampler: Sampler<Flaky>, size: Size) {
@@ -150,4 +161,17 @@ test "a shuffle whose source ends or fails partway moves nothing" {
   }
 
   expect items == [0, 1, 2, 3, 4, 5, 6, 7]
+}
+
+// The byte of ones is enough for the last entry to win, and not for them all to.
+test "a raffle whose source ends or fails partway leaves the urn as it was" {
+  outage = each(Outage.all)
+  var sampler = Sampler.new(Flaky { outage }), urn = Urn.new([1, 2, 3, 4, 5, 6])
+  match outage {
+    :ends => expect sampler.draw_winners(edit urn, 6) fails Dry {}
+    :breaks => expect sampler.draw_winners(edit urn, 6) fails Unplugged {}
+  }
+
+  expect every at in 0..6 { urn.weight(at).to_u64() == u64(at + 1) }
+  expect urn.total().to_u64() == 21 and urn.count_above_zero() == 6
 }

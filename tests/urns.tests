@@ -1,6 +1,7 @@
 import big { Nat }
 import fairdraw { ByteSource, Dry, Sampler, TooFewEntries, Urn, Weights }
 import random
+import ./census { census }
 import ./plain { nat }
 import ./script { Script, bits_of_words, playing }
 
@@ -169,4 +170,100 @@ test "in a long run, each draw is a new table's choice" {
   var real = Sampler.new(random.new(9)), by_hand = Sampler.new(random.new(9))
   for _ in 0..70_000 { expect real.draw(urn) == by_hand.choose(table) }
   expect real.bits_used() == by_hand.bits_used()
+}
+
+test "winners leave the urn, until there are too few" {
+  var urn = Urn.new([5, 0, 3, 2, 4]), sampler = on_eight_bytes()
+  expect sampler.draw_winners(edit urn, 3) == [3, 0, 4] and sampler.bits_used() == 16
+  expect_to_hold(urn, [0, 0, 3, 0, 0].map(nat))
+
+  too_many = each(2, Int.max_value())
+  expect sampler.draw_winners(edit urn, too_many) fails TooFewEntries {
+    asked: too_many,
+    above_zero: 1,
+  }
+
+  expect_to_hold(urn, [0, 0, 3, 0, 0].map(nat))
+
+  expect sampler.draw_winners(edit urn, 1) == [2] and sampler.bits_used() == 16
+  expect sampler.draw(urn) fails TooFewEntries { asked: 1, above_zero: 0 }
+}
+
+test "one byte is enough for one winner" {
+  var urn = Urn.new([5, 0, 3, 2, 4]), sampler = Sampler.new(ByteSource.new([0x9a]))
+  expect sampler.draw_winners(edit urn, 1) == [3] and sampler.bits_used() == 5
+}
+
+test "one byte isn't enough for four winners, and then every draw is dry" {
+  var urn = Urn.new([5, 0, 3, 2, 4]), sampler = Sampler.new(ByteSource.new([0x9a]))
+  for count in [4, 9, 0] {
+    expect sampler.draw_winners(edit urn, count) fails Dry {}
+    expect_to_hold(urn, [5, 0, 3, 2, 4].map(nat))
+  }
+
+  var nothing = List<Int>()
+  expect sampler.shuffle(edit nothing) fails Dry {}
+}
+
+test "drawing no winners takes no bits" {
+  var urn = each(Urn.new([]), Urn.new([0]), Urn.new([1, 2])), sampler = playing([])
+  expect sampler.draw_winners(edit urn, 0).is_empty()
+}
+
+test "a raffle is one that's run by hand, or else runs dry where that does and changes nothing" (
+  steps: Steps,
+  seed: u64,
+) {
+  var generator = random.new(seed), urn = Urn.new([]), weights = List<Nat>()
+  for step in steps { change(edit urn, edit weights, step) }
+  stream = bits_of_words(List.filled_by(3, _ => generator.next()))
+  count = generator.below(urn.count_above_zero() + 1)
+
+  var twins = Twins.new(stream[..generator.below(stream.size)])
+  var left = copy weights, winners = List<Size>()
+  for _ in 0..count {
+    winner = twins.by_hand.choose(Weights.from_big(left)) catch Dry(_) {
+      expect twins.real.draw_winners(edit urn, count) fails Dry {}
+      expect_to_hold(urn, weights)
+      return
+    }
+
+    winners.push(winner)
+    left[winner] = nat(0)
+  }
+
+  expect twins.real.draw_winners(edit urn, count) == winners
+  expect twins.real.bits_used() == twins.by_hand.bits_used()
+  expect_to_hold(urn, left)
+  _ = twins.expect_same_draw(urn, left)
+}
+
+// The probability of each sequence of three winners, in 1/whole. Its code is their digits.
+fn shares_of_three(weights: [Int], whole: Int) -> List<Int> {
+  (n, total) = (weights.size, weights.sum())
+  List.filled_by(n * n * n, code => {
+    (a, b, c) = (code / (n * n), code / n % n, code % n)
+    if a == b or a == c or b == c { return 0 }
+    ways = total * (total - weights[a]) * (total - weights[a] - weights[b])
+    weights[a] * weights[b] * weights[c] * whole / ways
+  })
+}
+
+test "every sequence of winners has exactly its probability" {
+  weights: List<Int> = each([5, 0, 3, 2, 4].list(), [1, 1, 1].list(), [1, 2, 3, 7].list())
+  var factorial = 1
+  for factor in 1..=weights.sum() { factorial *= factor }
+  shares = shares_of_three(weights, factorial * 720)
+  expect shares.sum() == factorial * 720  // So none of them was rounded.
+
+  full = Urn.new(weights)
+  n = weights.size
+  found = census(n * n * n, 28, (edit sampler) => {
+    var urn = copy full
+    winners = sampler.draw_winners(edit urn, 3) catch TooFewEntries(_) { panic("there are three") }
+    (winners[0] * n + winners[1]) * n + winners[2]
+  })
+
+  expect found.is_within_shares(shares)
+  expect found.is_settled_to(10)
 }
