@@ -1,7 +1,7 @@
 // Runs each kind of draw at a large size, in a built program. It panics if an answer is wrong.
 
 import big { Nat }
-import fairdraw { ByteSource, Sampler, Weights }
+import fairdraw { ByteSource, Sampler, Urn, Weights }
 import random
 
 fn confirm<E>(what: Str, holds: fn() -> Bool fails E) fails E {
@@ -102,6 +102,82 @@ fn endless_tie_runs_dry() -> Bool {
   false
 }
 
+fn entrants() -> List<Int> { List.filled_by(1_000_000, at => 1 + at % 50) }
+
+fn raffle(weights: [Int], count: Size) -> List<Size> {
+  var urn = Urn.new(weights), sampler = Sampler.new(random.new(5))
+  sampler.draw_winners(edit urn, count)
+}
+
+fn large_raffle_is_quick_and_replays() -> Bool {
+  var weights = entrants(), winners = List<Size>()
+  time = best_time(() => { winners = raffle(weights, 100_000) })
+
+  var by_hand = Sampler.new(random.new(5))
+  for winner in winners[..20] {
+    if by_hand.choose(Weights.new(weights)) != winner { return false }
+    weights[winner] = 0
+  }
+
+  time < 1s and winners.size == 100_000 and Set.of(winners).size == 100_000
+}
+
+// Making an urn visits every entry, so 200 rounds beat that only if nothing in them does. Each
+// takes the sum past a word and back, draws on bits that need 300 digits, and undoes a failed
+// raffle.
+fn changes_and_draws_are_quick() -> Bool {
+  weights = entrants()
+  var urn = Urn.new([]), is_right = true
+  making = best_time(() => { urn = Urn.new(weights) })
+  using = best_time(() => {
+    for round in 0..200 {
+      urn.set_big(round, nat(1).shl(300))
+      urn.add(1)
+      var sampler = Sampler.new(ByteSource.new(List.filled(40, u8(0xff))))
+      is_right = is_right and sampler.draw(urn) == urn.size() - 1
+      urn.set(round, 1)
+      _ = sampler.draw_winners(edit urn, 5) catch _ { continue }
+      is_right = false
+    }
+  })
+
+  is_right and using < making
+}
+
+fn urn_grows_and_empties() -> Bool {
+  var urn = Urn.new([]), sampler = Sampler.new(random.new(6))
+  for weight in entrants() { urn.add(weight) }
+  sampler.draw_winners(edit urn, 1_000_000).sorted() == numbers(1_000_000) and urn.total().is_zero()
+}
+
+fn urn_reaches_a_tiny_weight() -> Bool {
+  huge = nat(1).shl(100_000).checked_sub(nat(10_000)) else panic("it's larger")
+  urn = Urn.from_big([huge] + List.filled(10_000, nat(1)))
+  var sampler = Sampler.new(ByteSource.new(List.filled(12_500, u8(0xff))))
+  sampler.draw(urn) == 10_000 and sampler.bits_used() == 100_000
+}
+
+fn endless_tie_in_an_urn_runs_dry() -> Bool {
+  var sampler = Sampler.new(ByteSource.new(List.filled(1_000_000, u8(0x55))))
+  _ = sampler.draw(Urn.new([1, 2])) catch _ { return sampler.bits_used() == 8_000_000 }
+  false
+}
+
+fn numbers(count: Size) -> List<Int> { List.filled_by(count, at => at) }
+
+fn long_shuffle_is_a_full_deal() -> Bool {
+  var shuffler = Sampler.new(random.new(7)), dealer = Sampler.new(random.new(7))
+  var items = numbers(3_000_000)
+  shuffler.shuffle(edit items)
+  items == dealer.deal(items.size, items.size) and items.sorted() == numbers(items.size)
+}
+
+fn long_deals_have_no_repeats() -> Bool {
+  var sampler = Sampler.new(random.new(8))
+  Set.of(sampler.deal(1_000_000, 10.pow(18))).size == 1_000_000
+    and Set.of(sampler.deal_big(200_000, nat(10).pow(100))).size == 200_000
+}
+
 fn main() {
   confirm("ten million dice", dice_are_even_and_cheap)
   confirm("eight million floats", floats_are_even_at_every_scale)
@@ -118,4 +194,11 @@ fn main() {
   )
   confirm("a weight of one in 2^100000", tiny_weight_beside_a_huge_one_is_reached)
   confirm("a megabyte that follows the digits of 1/3", endless_tie_runs_dry)
+  confirm("100,000 winners from a million entrants", large_raffle_is_quick_and_replays)
+  confirm("changes and draws in an urn of a million", changes_and_draws_are_quick)
+  confirm("a million entrants who are added, and all win", urn_grows_and_empties)
+  confirm("an urn's weight of one in 2^100000", urn_reaches_a_tiny_weight)
+  confirm("a megabyte that follows an urn's boundary", endless_tie_in_an_urn_runs_dry)
+  confirm("a shuffle and a deal of three million", long_shuffle_is_a_full_deal)
+  confirm("long deals below 10^18 and 10^100", long_deals_have_no_repeats)
 }
