@@ -5,11 +5,21 @@
 // ahead, since every other place still holds its own number.
 
 import big { Nat }
+import ./model { are_partners, shuffled }
+import ./weights { values_of }
 
 // Returns the numbers in the first places, given their partners.
-internal fn dealt_by(partners: [Int]) -> List<Int> {
+internal fn dealt_by(partners: [Int], limit: ProofOnly<Int>) -> List<Int> {
+  proved require are_partners(partners, limit)
+  claim result == shuffled(partners, limit)[..partners.size]
+
   var dealt = List<Int>(), moved = Map<Int, Int>()
   for place, partner in partners {
+    spec list = shuffled(partners[..place], limit)
+
+    invariant dealt == list[..place]
+    invariant every later in place..limit { list[later] == (moved.get(later) else later) }
+
     dealt.push(moved.get(partner) else partner)
     moved[partner] = moved.get(place) else place
   }
@@ -18,10 +28,26 @@ internal fn dealt_by(partners: [Int]) -> List<Int> {
 }
 
 // The same, for partners of any length.
-internal fn dealt_by_big(partners: [Nat]) -> List<Nat> {
+internal fn dealt_by_big(partners: [Nat], limit: ProofOnly<Nat>) -> List<Nat> {
+  proved require are_partners(values_of(partners), limit.value())
+  claim values_of(result) == shuffled(values_of(partners), limit.value())[..partners.size]
+
   var dealt = List<Nat>(), moved = Map<Nat, Nat>()
   for at, partner in partners {
+    spec list = shuffled(values_of(partners)[..at], limit.value())
+
+    invariant values_of(dealt) == list[..at]
+    invariant every later: Nat {
+      if at <= later.value() < limit.value() {
+        list[later.value()] == (moved.get(later) else later).value()
+      }
+    }
+
     place = Nat.from_u64(u64(at))
+    prove every later: Nat { (later == partner) == (later.value() == partner.value()) } by {
+      later.equals_by_value(partner)
+    }
+
     dealt.push(moved.get(partner) else partner)
     moved[partner] = moved.get(place) else place
   }

@@ -5,10 +5,11 @@ pub module
 import big { Nat, limbs_value }
 import ./deals { dealt_by, dealt_by_big }
 import ./model {
-  Drawn, State, choice, event, high_limit, integer, is_gap_above, is_short_of_a_double,
-  narrow_integer, wide_integer,
+  Drawn, DrawnList, State, are_partners, choice, event, high_limit, integer, is_gap_above,
+  is_short_of_a_double, narrow_integer, shuffled, wide_integer,
 }
 import ./odds { decide }
+import ./orders { is_selection, partners_stay_dry, swaps_repeat_nothing }
 import ./pool { Pool, max_width }
 import ./reader { Reader }
 import ./source
@@ -17,7 +18,7 @@ import ./stream {
   width_is_size,
 }
 import ./urn as urns
-import ./weights { pick }
+import ./weights { pick, values_of }
 
 pub trait Source = source.Source
 pub type Chunk = source.Chunk
@@ -346,8 +347,31 @@ pub fn Sampler.float(edit self) -> F64 fails Dry | S.Failure {
 
 // Puts the items in an order that's exactly as likely as any other. If it fails, none has moved.
 pub fn Sampler.shuffle<S, T: Any>(edit self, edit items: [T]) fails Dry | S.Failure {
+  spec size = items.size
+
+  claim is_permutation(items, old items)
+  claim if fails { identical(items, old items) }
+  claim every stream: List<Bool> {
+    if @has_read(stream, since: old self) {
+      if model.deal(stream, (old self).state(), size, size) is some(order) {
+        succeeds
+          and @state() == order.after
+          and every at, from in order.answers { identical(items[at], (old items)[from]) }
+      } else {
+        fails
+      }
+    }
+  }
+
   partners = @draw_partners(items.size, items.size)
-  for place, partner in partners { items.swap(place, partner) }
+  for place, partner in partners {
+    invariant is_permutation(items, old items)
+    invariant every at, from in shuffled(partners[..place], size) {
+      0 <= from < size and identical(items[at], (old items)[from])
+    }
+
+    items.swap(place, partner)
+  }
 }
 
 // Returns `count` different integers from 0 to `limit - 1`, with every ordered selection equally
@@ -355,14 +379,34 @@ pub fn Sampler.shuffle<S, T: Any>(edit self, edit items: [T]) fails Dry | S.Fail
 // time and memory depend only on the count.
 pub fn Sampler.deal(edit self, count: Int, limit: Int) -> List<Int> fails Dry | S.Failure {
   require 0 <= count <= limit
+  claim if succeeds { result.size == count and is_selection(result, limit) }
+  claim every stream: List<Bool> {
+    if @has_read(stream, since: old self) {
+      model.deal(stream, (old self).state(), count, limit)
+        == if succeeds { @drew_list(result) } else { none }
+    }
+  }
 
-  dealt_by(@draw_partners(count, limit))
+  partners = @draw_partners(count, limit)
+  proof swaps_repeat_nothing(partners, limit)
+  dealt_by(partners, proof_only(limit))
 }
 
 // The same as `deal`, for a limit of any length. For a limit that fits in an Int, the two give the
 // same draws. It panics if the count is above the limit.
 pub fn Sampler.deal_big(edit self, count: Int, limit: Nat) -> List<Nat> fails Dry | S.Failure {
   require count >= 0
+  claim count <= limit.value()  // No other call comes back.
+  claim if succeeds {
+    result.size == count and is_selection(values_of(result), limit.value())
+  }
+
+  claim every stream: List<Bool> {
+    if @has_read(stream, since: old self) {
+      model.deal(stream, (old self).state(), count, limit.value())
+        == if succeeds { @drew_list(values_of(result)) } else { none }
+    }
+  }
 
   // This isn't a `require`, for the same reason as in `chance_big`.
   if Nat.from_u64(u64(count)).compare(limit) > 0 { panic("the count is above the limit") }
@@ -370,20 +414,73 @@ pub fn Sampler.deal_big(edit self, count: Int, limit: Nat) -> List<Nat> fails Dr
   @reader.check_usable()
   var partners = List<Nat>()
   for at in 0..count {
+    invariant not @reader.has_failed and partners.size == at
+    invariant are_partners(values_of(partners), limit.value())
+    invariant every stream: List<Bool> {
+      if @reader.is_reading(stream) {
+        (old @reader).is_reading(stream)
+          and model.partners(stream, (old self).state(), at, limit.value())
+            == @drew_list(values_of(partners))
+      }
+    }
+
+    prove every stream: List<Bool> {
+      if model.partners(stream, (old self).state(), at + 1, limit.value()) is none {
+        model.partners(stream, (old self).state(), count, limit.value()) is none
+      }
+    } by {
+      partners_stay_dry(stream, (old self).state(), at + 1, count, limit.value())
+    }
+
     place = Nat.from_u64(u64(at))
     places_left = limit.checked_sub(place) else never
     partners.push(place.add(@below_big(places_left)))
   }
 
-  dealt_by_big(partners)
+  proof swaps_repeat_nothing(values_of(partners), limit.value())
+  dealt_by_big(partners, proof_only(limit))
 }
 
 // For each of the first `count` places of `limit`, draws the one that a shuffle swaps it with. That
 // is any place from itself on.
 fn Sampler.draw_partners(edit self, count: Int, limit: Int) -> List<Int> fails Dry | S.Failure {
+  proved require 0 <= count <= limit
+  claim fails == @reader.has_failed
+  claim if old @reader.has_failed { fails Dry }
+  claim if succeeds { result.size == count and are_partners(result, limit) }
+  claim every stream: List<Bool> {
+    if @reader.is_reading(stream) { (old @reader).is_reading(stream) }
+  }
+
+  claim every stream: List<Bool> {
+    if @has_read(stream, since: old self) {
+      model.partners(stream, (old self).state(), count, limit)
+        == if succeeds { @drew_list(result) } else { none }
+    }
+  }
+
   @reader.check_usable()
   var partners = List<Int>()
-  for place in 0..count { partners.push(place + @below(limit - place)) }
+  for place in 0..count {
+    invariant not @reader.has_failed and partners.size == place and are_partners(partners, limit)
+    invariant every stream: List<Bool> {
+      if @reader.is_reading(stream) {
+        (old @reader).is_reading(stream)
+          and model.partners(stream, (old self).state(), place, limit) == @drew_list(partners)
+      }
+    }
+
+    prove every stream: List<Bool> {
+      if model.partners(stream, (old self).state(), place + 1, limit) is none {
+        model.partners(stream, (old self).state(), count, limit) is none
+      }
+    } by {
+      partners_stay_dry(stream, (old self).state(), place + 1, count, limit)
+    }
+
+    partners.push(place + @below(limit - place))
+  }
+
   partners
 }
 
@@ -420,6 +517,10 @@ spec fn Sampler.state(self) -> State { @pool.state(@reader) }
 
 // The model's account of a draw that gave `answer`, and left the sampler as it is now.
 spec fn Sampler.drew(self, answer: Int) -> Drawn { Drawn { answer, after: @state() } }
+
+spec fn Sampler.drew_list(self, answers: [Int]) -> DrawnList {
+  DrawnList { answers, after: @state() }
+}
 
 proof fn spans_two_limbs(limbs: [u64], high: u64, low: u64, count: Int) {
   require 0 <= count < 64, low < 1 << count, limbs.size == 2

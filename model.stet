@@ -232,3 +232,41 @@ pub spec fn first_cell(weights: [Int], outcome: Int, depth: Int) -> Int {
 pub spec fn end_cell(weights: [Int], outcome: Int, depth: Int) -> Int {
   start_of(weights, outcome + 1, depth) / max(weights.sum(), 1)
 }
+
+pub spec data DrawnList { answers: List<Int>, after: State }
+
+// For each of the first `count` places of `limit`, the place from there on that it's swapped with.
+pub spec fn partners(stream: [Bool], state: State, count: Int, limit: Int) -> DrawnList? {
+  require count <= limit
+  decreases max(count, 0)
+  claim if result is some(drawn) { drawn.answers.size == max(count, 0) }
+
+  if count <= 0 { return DrawnList { answers: [], after: state } }
+  place = count - 1
+  earlier = try partners(stream, state, place, limit)
+  last = try integer(stream, earlier.after, limit - place)
+  DrawnList { answers: earlier.answers + [place + last.answer], after: last.after }
+}
+
+pub spec fn are_partners(partners: [Int], limit: Int) -> Bool {
+  partners.size <= limit and every place, partner in partners { place <= partner < limit }
+}
+
+// The list of 0 to limit - 1, once each place in turn has been swapped with its partner.
+pub spec fn shuffled(partners: [Int], limit: Int) -> [Int] {
+  decreases partners.size
+  claim result.size == max(limit, 0)
+
+  partner = partners.last() else return range_list(0, limit)
+  place = partners.size - 1
+  before = shuffled(partners[..place], limit)
+  if place <= partner < limit { before.swapped(place, partner) } else { before }
+}
+
+// A deal is the start of the shuffled list. A shuffle deals all of its items' positions.
+pub spec fn deal(stream: [Bool], state: State, count: Int, limit: Int) -> DrawnList? {
+  require 0 <= count <= limit
+
+  drawn = try partners(stream, state, count, limit)
+  DrawnList { ..drawn, answers: shuffled(drawn.answers, limit)[..count] }
+}

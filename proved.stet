@@ -47,3 +47,22 @@ pub fn draw_each(
   _ = sampler.choose(weights)
   _ = sampler.float()
 }
+
+// An item that can't be copied.
+pub unique type Item { id: Int }
+
+pub fn shuffle_and_deal(
+  take source: AnySource,
+  edit items: [Item],
+  count: Int,
+  limit: Int,
+  big_limit: Nat,
+) {
+  require 0 <= count <= limit
+  claim terminates
+
+  var sampler = Sampler.new(source)
+  sampler.shuffle(edit items)
+  _ = sampler.deal(count, limit)
+  _ = sampler.deal_big(count, big_limit)
+}

@@ -315,7 +315,7 @@ spec fn Exact.values(self) -> [Int] {
   }
 }
 
-spec fn values_of(weights: [Nat]) -> [Int] { weights.map(weight => weight.value()) }
+pub spec fn values_of(weights: [Nat]) -> [Int] { weights.map(weight => weight.value()) }
 
 spec fn is_possible(weights: [Int], outcome: Int) -> Bool {
   0 <= outcome < weights.size and weights[outcome] != 0
