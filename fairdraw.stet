@@ -9,7 +9,7 @@ import ./model {
   is_short_of_a_double, narrow_integer, shuffled, wide_integer,
 }
 import ./odds { decide }
-import ./orders { is_selection, partners_stay_dry, swaps_repeat_nothing }
+import ./orders { is_selection, partners_go_on, swaps_repeat_nothing }
 import ./pool { Pool, max_width }
 import ./reader { Reader }
 import ./source
@@ -429,7 +429,7 @@ pub fn Sampler.deal_big(edit self, count: Int, limit: Nat) -> List<Nat> fails Dr
         model.partners(stream, (old self).state(), count, limit.value()) is none
       }
     } by {
-      partners_stay_dry(stream, (old self).state(), at + 1, count, limit.value())
+      partners_go_on(stream, (old self).state(), at + 1, count, limit.value())
     }
 
     place = Nat.from_u64(u64(at))
@@ -475,7 +475,7 @@ fn Sampler.draw_partners(edit self, count: Int, limit: Int) -> List<Int> fails D
         model.partners(stream, (old self).state(), count, limit) is none
       }
     } by {
-      partners_stay_dry(stream, (old self).state(), place + 1, count, limit)
+      partners_go_on(stream, (old self).state(), place + 1, count, limit)
     }
 
     partners.push(place + @below(limit - place))

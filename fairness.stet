@@ -8,8 +8,12 @@
 import big { bit_size }
 import ./intervals { held_cells_are_a_run, holder_holds, intervals_are_in_order }
 import ./model {
-  Drawn, State, are_weights, bits_to_add, choice, end_cell, first_cell, first_depth, from_pool,
-  high_limit, holder, holds, low_width, start_of, tries, walk,
+  Drawn, State, are_partners, are_weights, bits_to_add, choice, end_cell, first_cell, first_depth,
+  from_pool, high_limit, holder, holds, low_width, shuffled, start_of, tries, walk,
+}
+import ./orders {
+  is_selection, later_swaps_keep_the_start, partners_for, partners_go_on, swaps_lose_nothing,
+  swaps_repeat_nothing,
 }
 import ./stream { followed_by, follows_in_two, number_at, size_bounds }
 
@@ -190,6 +194,66 @@ pub proof fn choice_saves_each_case_once(
   held_cells_are_a_run(weights, drawn.answer, digits.answer, depth)
   if first <= digits.answer < first + cells {
     big.division_is_unique(saved.value, cells, left.value, digits.answer - first)
+  }
+}
+
+// A deal's partners are integer draws, so each list of them is equally likely. These two lemmas
+// show that each ordered selection comes from exactly one such list. A shuffle selects every place.
+pub proof fn every_selection_can_be_dealt(selection: [Int], limit: Int) {
+  spec partners = partners_for(selection, limit)
+
+  require is_selection(selection, limit), limit >= 0
+  decreases selection.size
+
+  claim are_partners(partners, limit) and shuffled(partners, limit)[..selection.size] == selection
+
+  if selection.last() is some(number) {
+    place = selection.size - 1
+    earlier = partners_for(selection[..place], limit)
+    every_selection_can_be_dealt(selection[..place], limit)
+    swaps_lose_nothing(earlier, limit, number)
+    prove partners[..place] == earlier
+    prove place <= partners[place] < limit
+  }
+}
+
+pub proof fn other_partners_deal_another_selection(partners: [Int], others: [Int], limit: Int) {
+  spec count = partners.size
+
+  require are_partners(partners, limit), are_partners(others, limit), others.size == count
+  require shuffled(partners, limit)[..count] == shuffled(others, limit)[..count]
+  decreases partners.size
+
+  claim partners == others
+
+  if count > 0 {
+    place = count - 1
+    later_swaps_keep_the_start(partners, place, limit)
+    later_swaps_keep_the_start(others, place, limit)
+    other_partners_deal_another_selection(partners[..place], others[..place], limit)
+    swaps_repeat_nothing(partners[..place], limit)
+    prove shuffled(partners, limit)[place] == shuffled(others, limit)[place]
+  }
+}
+
+// From the same bits, asking for more never changes the first ones.
+pub proof fn longer_deal_starts_the_same(
+  stream: [Bool],
+  state: State,
+  count: Int,
+  longer_count: Int,
+  limit: Int,
+) {
+  require 0 <= count <= longer_count <= limit
+
+  claim if model.deal(stream, state, longer_count, limit) is some(longer) {
+    model.deal(stream, state, count, limit) is some(shorter)
+      and shorter.answers == longer.answers[..count]
+  }
+
+  partners_go_on(stream, state, count, longer_count, limit)
+  if model.partners(stream, state, longer_count, limit) is some(longer) {
+    later_swaps_keep_the_start(longer.answers, count, limit)
   }
 }
 
