@@ -6,10 +6,14 @@ import big { Nat }
 pub type Amount = small(u64) | large(Nat)
 
 pub fn Amount.of(take number: Nat) -> Amount {
+  claim result.value() == (old number).value()
+
   if number.to_u64() is some(word) { :small(word) } else { :large(number) }
 }
 
 pub fn Amount.to_nat(self) -> Nat {
+  claim result.value() == @value()
+
   match self {
     :small(word) => Nat.from_u64(word)
     :large(number) => number
@@ -17,6 +21,8 @@ pub fn Amount.to_nat(self) -> Nat {
 }
 
 pub inline fn Amount.add(self, other: Amount) -> Amount {
+  claim result.value() == @value() + other.value()
+
   if self is :small(a) and other is :small(b) and a.checked_add(b) is some(sum) {
     return :small(sum)
   }
@@ -26,6 +32,18 @@ pub inline fn Amount.add(self, other: Amount) -> Amount {
 
 // Returns none if `other` is larger.
 pub inline fn Amount.checked_sub(self, other: Amount) -> Amount? {
+  claim if result is some(rest) { rest.value() == @value() - other.value() }
+  claim (result is none) == (other.value() > @value())
+
   if self is :small(a) and other is :small(b) { return :small(try a.checked_sub(b)) }
   Amount.of(try @to_nat().checked_sub(other.to_nat()))
+}
+
+pub spec fn Amount.value(self) -> Int {
+  claim result >= 0
+
+  match self {
+    :small(word) => word
+    :large(number) => number.value()
+  }
 }

@@ -270,3 +270,5 @@ pub spec fn deal(stream: [Bool], state: State, count: Int, limit: Int) -> DrawnL
   drawn = try partners(stream, state, count, limit)
   DrawnList { ..drawn, answers: shuffled(drawn.answers, limit)[..count] }
 }
+
+pub spec fn count_above_zero(weights: [Int]) -> Int { weights.count(weight => weight > 0) }

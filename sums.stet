@@ -6,43 +6,79 @@
 
 import big { Nat }
 import ./amount { Amount }
+import ./weights { values_of }
+
+type Height = Int where 0 <= it <= 56
 
 pub type SumTree {
   // Node 1 is the root, and node i is the sum of nodes 2i and 2i + 1. The second half of the list
   // is the leaves, which are the weights and then zeros. Node 0 isn't used.
   nodes: List<Amount>,
-  // How many leaves there are, which is a power of two.
-  capacity: Size,
+  // There are 2^height leaves.
+  height: Height,
   pub readonly size: Size,
 }
+  claim @size <= 1 << @height and @nodes.size == 2 * (1 << @height)
+  claim every node in 1..1 << @height { adds_up(@nodes, node) }
+  claim every leaf in (1 << @height) + @size..@nodes.size { @nodes[leaf].value() == 0 }
 
 pub fn SumTree.new(take weights: List<Nat>) -> SumTree {
+  claim result.values() == values_of(old weights)
+
   size = weights.size
-  var capacity = 1
-  while capacity < size { capacity *= 2 }
+  height = max(size - 1, 0).bit_width()
+  leaves = 1 << height
+  var nodes = List.filled(2 * leaves, Amount.small(0))
+  for index, weight in take weights {
+    invariant nodes.size == 2 * leaves
+    invariant every at in 0..leaves {
+      nodes[leaves + at].value() == if at < index { (old weights)[at].value() } else { 0 }
+    }
 
-  var nodes = List.filled(2 * capacity, Amount.small(0))
-  for index, weight in take weights { nodes[capacity + index] = Amount.of(weight) }
-  for node in reverse 1..capacity { nodes[node] = nodes[2 * node].add(nodes[2 * node + 1]) }
+    nodes[leaves + index] = Amount.of(weight)
+  }
 
-  SumTree { nodes, capacity, size }
+  spec filled = nodes
+  for node in reverse 1..leaves {
+    invariant nodes.size == 2 * leaves and nodes[leaves..] == filled[leaves..]
+    invariant every done in node..leaves { adds_up(nodes, done) }
+
+    nodes[node] = nodes[2 * node].add(nodes[2 * node + 1])
+  }
+
+  SumTree { nodes, height, size }
 }
 
-pub fn SumTree.total(self) -> Nat { @nodes[1].to_nat() }
+pub fn SumTree.total(self) -> Nat {
+  claim result.value() == @values().sum()
+
+  proof @level_sums_to_root(@height)
+  proof @leaves_are_the_weights()
+  @nodes[1].to_nat()
+}
 
 pub fn SumTree.weight(self, index: Size) -> Nat {
   require index < @size
+  claim result.value() == @values()[index]
 
-  @nodes[@capacity + index].to_nat()
+  @nodes[(1 << @height) + index].to_nat()
 }
 
 // Changes a weight, and returns what it was.
 pub fn SumTree.set(edit self, index: Size, take weight: Nat) -> Nat {
   require index < @size
+  claim result.value() == (old self).values()[index]
+  claim @values() == (old self).values().with_item_at(index, (old weight).value())
 
-  var node = @capacity + index
+  leaves = 1 << @height
+  var node = leaves + index
   before = replace(edit @nodes[node], Amount.of(weight))
+  spec changed = @nodes
   while node > 1 {
+    invariant 1 <= node < @nodes.size and @nodes.size == 2 * leaves
+    invariant @nodes[leaves..] == changed[leaves..]
+    invariant every other in 1..leaves { other == node / 2 or adds_up(@nodes, other) }
+
     node /= 2
     @nodes[node] = @nodes[2 * node].add(@nodes[2 * node + 1])
   }
@@ -52,8 +88,10 @@ pub fn SumTree.set(edit self, index: Size, take weight: Nat) -> Nat {
 
 // Adds a weight at the end. If there's no leaf for it, the tree is remade with twice as many.
 pub fn SumTree.push(edit self, take weight: Nat) {
-  if @size == @capacity {
-    var weights = @nodes[@capacity..].map(leaf => leaf.to_nat())
+  claim @values() == (old self).values() + [(old weight).value()]
+
+  if @size == 1 << @height {
+    var weights = @nodes[@size..].map(leaf => leaf.to_nat())
     weights.push(weight)
     self = SumTree.new(weights)
     return
@@ -66,10 +104,20 @@ pub fn SumTree.push(edit self, take weight: Nat) {
 // With the weights laid end to end from 0, entry `index` covers `start` up to but not `end`.
 pub data Span { index: Size, start: Nat, end: Nat }
 
-// Returns the span that covers a point, which has to be below the total.
+// Returns the span that covers a point.
 internal fn SumTree.span_at(self, point: Nat) -> Span {
+  proved require point.value() < @values().sum()
+  claim result.is_in(@values()) and result.start.value() <= point.value() < result.end.value()
+
+  proof @level_sums_to_root(@height)
+  proof @leaves_are_the_weights()
   var node = 1, offset = Amount.of(point)
-  while node < @capacity {
+  for level in 0..@height {
+    invariant 1 << level <= node < 2 * (1 << level) and offset.value() < @nodes[node].value()
+    invariant point.value() == @sum_of(1 << level, node) + offset.value()
+
+    proof @children_have_the_same_sum(1 << level, node)
+    prove adds_up(@nodes, node)
     node *= 2
     if offset.checked_sub(@nodes[node]) is some(rest) {
       offset = rest
@@ -78,5 +126,61 @@ internal fn SumTree.span_at(self, point: Nat) -> Span {
   }
 
   start = point.checked_sub(offset.to_nat()) else never
-  Span { index: node - @capacity, end: start.add(@nodes[node].to_nat()), start }
+  Span { index: node - (1 << @height), end: start.add(@nodes[node].to_nat()), start }
+}
+
+// The claims above are written in terms of these definitions.
+
+pub spec fn SumTree.values(self) -> [Int] {
+  claim result.size == @size and every weight in result { weight >= 0 }
+
+  @nodes[1 << @height..(1 << @height) + @size].map(leaf => leaf.value())
+}
+
+pub spec fn Span.is_in(self, weights: [Int]) -> Bool {
+  @index < weights.size
+    and @start.value() == weights[..@index].sum()
+    and @end.value() == weights[..@index + 1].sum()
+}
+
+spec fn adds_up(nodes: [Amount], node: Int) -> Bool {
+  0 <= node < nodes.size / 2
+    and nodes[node].value() == nodes[2 * node].value() + nodes[2 * node + 1].value()
+}
+
+spec fn SumTree.sum_of(self, from: Int, to: Int) -> Int {
+  require 0 <= from <= to <= @nodes.size
+
+  @nodes[from..to].sum(node => node.value())
+}
+
+proof fn SumTree.children_have_the_same_sum(self, from: Int, to: Int) {
+  require 1 <= from <= to <= 1 << @height
+  decreases to
+  claim @sum_of(2 * from, 2 * to) == @sum_of(from, to)
+
+  if from < to {
+    @children_have_the_same_sum(from, to - 1)
+    prove adds_up(@nodes, to - 1)
+  }
+}
+
+proof fn SumTree.level_sums_to_root(self, level: Int) {
+  require 0 <= level <= @height
+  decreases level
+  claim @sum_of(1 << level, 2 * (1 << level)) == @nodes[1].value()
+
+  if level > 0 {
+    @level_sums_to_root(level - 1)
+    @children_have_the_same_sum(1 << (level - 1), 1 << level)
+  }
+}
+
+proof fn SumTree.leaves_are_the_weights(self) {
+  spec leaves = 1 << @height
+
+  claim @sum_of(leaves, 2 * leaves) == @values().sum()
+  claim every index in 0..=@size { @sum_of(leaves, leaves + index) == @values()[..index].sum() }
+
+  prove @sum_of(leaves + @size, 2 * leaves) == 0
 }

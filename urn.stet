@@ -3,11 +3,12 @@
 
 import big { Nat }
 import ./boundary { Boundary, Depth }
+import ./model { count_above_zero }
 import ./pool { Pool }
 import ./reader { Reader }
 import ./source { Dry, Source }
 import ./sums { Span, SumTree }
-import ./weights { BadWeights, to_nats }
+import ./weights { BadWeights, to_nats, values_of }
 
 // An urn was asked for more winners than it has weights above zero. One index is one winner.
 pub data TooFewEntries { asked: Int, above_zero: Size }
@@ -21,31 +22,50 @@ TooFewEntries is Shown {
 // Weights that can change between draws. It may be empty or all zero, and its entries keep their
 // indexes. A change takes time in proportion to the logarithm of its size.
 pub type Urn { sums: SumTree, above_zero: Size }
+  claim @above_zero == count_above_zero(@sums.values())
 
 // Makes an urn with these weights. Their sum doesn't have to fit in an Int.
 pub fn Urn.new(weights: [Int]) -> Urn fails BadWeights {
+  claim fails == weights.any(weight => weight < 0)
+  claim if succeeds { result.values() == weights }
+
   if weights.find_where(weight => weight < 0) is some(at) { fail :negative(at) }
   Urn.from_big(to_nats(weights))
 }
 
 // The same as `new`, for weights of any length.
 pub fn Urn.from_big(take weights: List<Nat>) -> Urn {
+  claim result.values() == values_of(old weights)
+
   above_zero = weights.count(weight => not weight.is_zero())
   Urn { sums: SumTree.new(weights), above_zero }
 }
 
 // Returns how many entries there are, including those whose weight is zero.
-pub fn Urn.size(self) -> Size { @sums.size }
+pub fn Urn.size(self) -> Size {
+  claim result == @values().size
+
+  @sums.size
+}
 
 // Returns how many weights are above zero, which is the most winners that can be drawn.
-pub fn Urn.count_above_zero(self) -> Size { @above_zero }
+pub fn Urn.count_above_zero(self) -> Size {
+  claim result == count_above_zero(@values())
+
+  @above_zero
+}
 
 // Returns the sum of the weights.
-pub fn Urn.total(self) -> Nat { @sums.total() }
+pub fn Urn.total(self) -> Nat {
+  claim result.value() == @values().sum()
+
+  @sums.total()
+}
 
 // Returns one entry's weight.
 pub fn Urn.weight(self, index: Int) -> Nat {
   require 0 <= index < @size()
+  claim result.value() == @values()[index]
 
   @sums.weight(index)
 }
@@ -53,6 +73,9 @@ pub fn Urn.weight(self, index: Int) -> Nat {
 // Changes one entry's weight. A negative one is refused, and changes nothing.
 pub fn Urn.set(edit self, index: Int, weight: Int) fails BadWeights {
   require 0 <= index < @size()
+  claim fails == (weight < 0)
+  claim if fails { identical(self, old self) }
+  claim if succeeds { @values() == (old self).values().with_item_at(index, weight) }
 
   if weight < 0 { fail :negative(index) }
   @set_big(index, Nat.from_u64(u64(weight)))
@@ -61,12 +84,17 @@ pub fn Urn.set(edit self, index: Int, weight: Int) fails BadWeights {
 // The same as `set`, for a weight of any length.
 pub fn Urn.set_big(edit self, index: Int, take weight: Nat) {
   require 0 <= index < @size()
+  claim @values() == (old self).values().with_item_at(index, (old weight).value())
 
   _ = @exchange(index, weight)
 }
 
 // Changes one entry's weight, and returns what it was.
 fn Urn.exchange(edit self, index: Size, take weight: Nat) -> Nat {
+  require index < @size()
+  claim result.value() == (old self).values()[index]
+  claim @values() == (old self).values().with_item_at(index, (old weight).value())
+
   added = Int(not weight.is_zero())
   before = @sums.set(index, weight)
   @above_zero += added - Int(not before.is_zero())
@@ -76,12 +104,18 @@ fn Urn.exchange(edit self, index: Size, take weight: Nat) -> Nat {
 // Adds an entry at the end. A negative weight is refused, and changes nothing. Each time the size
 // doubles, one call visits every entry.
 pub fn Urn.add(edit self, weight: Int) fails BadWeights {
+  claim fails == (weight < 0)
+  claim if fails { identical(self, old self) }
+  claim if succeeds { @values() == (old self).values() + [weight] }
+
   if weight < 0 { fail :negative(@size()) }
   @add_big(Nat.from_u64(u64(weight)))
 }
 
 // The same as `add`, for a weight of any length.
 pub fn Urn.add_big(edit self, take weight: Nat) {
+  claim @values() == (old self).values() + [(old weight).value()]
+
   added = Int(not weight.is_zero())
   @sums.push(weight)
   @above_zero += added
@@ -164,3 +198,6 @@ fn walk_on<S: Source>(
 
   span.index
 }
+
+// The urn's present weights.
+pub spec fn Urn.values(self) -> [Int] { @sums.values() }
