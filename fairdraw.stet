@@ -5,8 +5,8 @@ pub module
 import big { Nat, limbs_value }
 import ./deals { dealt_by, dealt_by_big }
 import ./model {
-  Drawn, DrawnList, State, are_partners, choice, event, high_limit, integer, is_gap_above,
-  is_short_of_a_double, narrow_integer, shuffled, wide_integer,
+  Drawn, DrawnList, State, after_wins, are_partners, choice, event, high_limit, integer,
+  is_gap_above, is_short_of_a_double, narrow_integer, raffle, shuffled, wide_integer,
 }
 import ./odds { decide }
 import ./orders { is_selection, partners_go_on, swaps_repeat_nothing }
@@ -17,7 +17,7 @@ import ./stream {
   appends_digits, followed_by, follows_in_two, number_at, number_splits, power_is_shift,
   width_is_size,
 }
-import ./urn as urns
+import ./urn as urns { are_winners }
 import ./weights { pick, values_of }
 
 pub trait Source = source.Source
@@ -489,6 +489,17 @@ fn Sampler.draw_partners(edit self, count: Int, limit: Int) -> List<Int> fails D
 // and the sampler can still be used.
 pub fn Sampler.draw(edit self, urn: Urn) -> Size fails Dry | TooFewEntries | S.Failure {
   claim fails == (@reader.has_failed or urn.count_above_zero() == 0)
+  claim if not old @reader.has_failed and urn.count_above_zero() == 0 {
+    fails TooFewEntries and identical(self, old self)
+  }
+
+  claim if succeeds { result < urn.size() and urn.values()[result] > 0 }
+  claim every stream: List<Bool> {
+    if @has_read(stream, since: old self) and urn.count_above_zero() > 0 {
+      choice(stream, (old self).state(), urn.values())
+        == if succeeds { @drew(result) } else { none }
+    }
+  }
 
   @reader.check_usable()
   urn.check_enough(1)
@@ -500,8 +511,24 @@ pub fn Sampler.draw(edit self, urn: Urn) -> Size fails Dry | TooFewEntries | S.F
 // few weights are above zero, it takes no bits and the sampler can still be used.
 pub fn Sampler.draw_winners(edit self, edit urn: Urn, count: Int) -> List<Size>
     fails Dry | TooFewEntries | S.Failure {
+  spec weights = (old urn).values()
+  spec has_enough = count <= (old urn).count_above_zero()
+
   require count >= 0
-  claim fails == (@reader.has_failed or (old urn).count_above_zero() < count)
+  claim fails == (@reader.has_failed or not has_enough)
+  claim if not old @reader.has_failed and not has_enough {
+    fails TooFewEntries and identical(self, old self)
+  }
+
+  claim urn.values() == if succeeds { after_wins(weights, result) } else { weights }
+  claim urn.size() == (old urn).size()
+  claim if succeeds { result.size == count and are_winners(result, weights) }
+  claim every stream: List<Bool> {
+    if @has_read(stream, since: old self) and has_enough {
+      raffle(stream, (old self).state(), weights, count)
+        == if succeeds { @drew_list(result) } else { none }
+    }
+  }
 
   @reader.check_usable()
   urn.check_enough(count)

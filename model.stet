@@ -272,3 +272,19 @@ pub spec fn deal(stream: [Bool], state: State, count: Int, limit: Int) -> DrawnL
 }
 
 pub spec fn count_above_zero(weights: [Int]) -> Int { weights.count(weight => weight > 0) }
+
+// Each winner is a choice from all of the weights, with those of the earlier winners set to zero.
+pub spec fn raffle(stream: [Bool], state: State, weights: [Int], count: Int) -> DrawnList? {
+  decreases max(count, 0)
+
+  if count <= 0 { return DrawnList { answers: [], after: state } }
+  earlier = try raffle(stream, state, weights, count - 1)
+  last = try choice(stream, earlier.after, after_wins(weights, earlier.answers))
+  DrawnList { answers: earlier.answers + [last.answer], after: last.after }
+}
+
+pub spec fn after_wins(weights: [Int], winners: [Int]) -> [Int] {
+  claim result.size == weights.size
+
+  range_list(0, weights.size).map(at => if winners.has(at) { 0 } else { weights[at] })
+}

@@ -6,7 +6,7 @@
 must only panic explicitly
 
 import big { Nat }
-import ./fairdraw { Chunk, Sampler, Source, Weights }
+import ./fairdraw { Chunk, Sampler, Source, Urn, Weights }
 import ./fairness
 
 pub data SourceFailure {}
@@ -65,4 +65,16 @@ pub fn shuffle_and_deal(
   sampler.shuffle(edit items)
   _ = sampler.deal(count, limit)
   _ = sampler.deal_big(count, big_limit)
+}
+
+pub fn use_an_urn(take source: AnySource, weights: [Int], index: Int, weight: Int, count: Int) {
+  require 0 <= index < weights.size, count >= 0
+  claim terminates
+
+  var sampler = Sampler.new(source), urn = Urn.new(weights)
+  urn.set(index, weight)
+  urn.add(weight)
+  _ = (urn.weight(index), urn.total())
+  _ = sampler.draw(urn)
+  _ = sampler.draw_winners(edit urn, count)
 }

@@ -143,6 +143,11 @@ pub spec fn Span.is_in(self, weights: [Int]) -> Bool {
     and @end.value() == weights[..@index + 1].sum()
 }
 
+// Whether the span covers the point `scaled / scale`.
+pub spec fn Span.covers(self, scaled: Int, scale: Int) -> Bool {
+  @start.value() * scale <= scaled < @end.value() * scale
+}
+
 spec fn adds_up(nodes: [Amount], node: Int) -> Bool {
   0 <= node < nodes.size / 2
     and nodes[node].value() == nodes[2 * node].value() + nodes[2 * node + 1].value()

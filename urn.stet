@@ -1,13 +1,16 @@
-// An urn, and the walk along binary digits that picks one of its entries. boundary.stet explains
-// intervals and cells.
+// An urn, and how its entries are picked.
 
 import big { Nat }
-import ./boundary { Boundary, Depth }
-import ./model { count_above_zero }
+import ./model {
+  Drawn, DrawnList, State, after_wins, are_weights, choice, count_above_zero, raffle,
+}
+import ./orders { is_selection }
 import ./pool { Pool }
 import ./reader { Reader }
 import ./source { Dry, Source }
-import ./sums { Span, SumTree }
+import ./spans { Placing, place_cell, walk_spans }
+import ./stream { width_is_size }
+import ./sums { SumTree }
 import ./weights { BadWeights, to_nats, values_of }
 
 // An urn was asked for more winners than it has weights above zero. One index is one winner.
@@ -126,17 +129,55 @@ internal fn Urn.check_enough(self, asked: Int) fails TooFewEntries {
   if asked > @above_zero { fail TooFewEntries { asked, above_zero: @above_zero } }
 }
 
-// Picks `count` entries in turn, and sets each one's weight to zero. There have to be enough.
+// Picks `count` entries in turn, and sets each one's weight to zero.
 internal fn Urn.pick_winners<S: Source>(
   edit self,
   count: Size,
   edit pool: Pool,
   edit reader: Reader<S>,
 ) -> List<Size> fails Dry | S.Failure {
+  spec weights = (old self).values()
+  spec state = (old pool).state(old reader)
+
+  proved require not reader.has_failed, count <= @count_above_zero()
+  claim fails == reader.has_failed
+  claim @values() == if succeeds { after_wins(weights, result) } else { weights }
+  claim if succeeds { result.size == count and are_winners(result, weights) }
+  claim every stream: List<Bool> {
+    if reader.is_reading(stream) {
+      (old reader).is_reading(stream)
+        and raffle(stream, state, weights, count)
+          == if succeeds { DrawnList { answers: result, after: pool.state(reader) } } else { none }
+    }
+  }
+
   var winners = List<Size>(), their_weights = List<Nat>()
-  for _ in 0..count {
+  for done in 0..count {
+    invariant not reader.has_failed and @above_zero == (old @above_zero) - done
+    invariant winners.size == done and their_weights.size == done and are_winners(winners, weights)
+    invariant @values() == after_wins(weights, winners)
+    invariant every at, winner in winners { their_weights[at].value() == weights[winner] }
+    invariant every stream: List<Bool> {
+      if reader.is_reading(stream) {
+        (old reader).is_reading(stream)
+          and raffle(stream, state, weights, done)
+            == DrawnList { answers: winners, after: pool.state(reader) }
+      }
+    }
+
     winner = @pick(edit pool, edit reader) catch failure {
-      @restore(winners, their_weights)
+      for at, earlier in winners {
+        invariant @values() == after_wins(weights, winners[at..])
+
+        _ = @exchange(earlier, their_weights[at])
+      }
+
+      prove every stream: List<Bool> {
+        if reader.is_reading(stream) { raffle(stream, state, weights, count) is none }
+      } by {
+        raffle_stays_dry(stream, state, weights, done + 1, count)
+      }
+
       fail failure
     }
 
@@ -147,57 +188,66 @@ internal fn Urn.pick_winners<S: Source>(
   winners
 }
 
-// Gives some winners their weights back.
-fn Urn.restore(edit self, winners: [Size], their_weights: [Nat]) {
-  for at, winner in reverse winners { _ = @exchange(winner, their_weights[at]) }
-}
-
 // Picks an entry just as `weights.pick` would from a table, but works out only the two boundaries
-// that it needs. Some weight has to be above zero.
+// that it needs.
 internal fn Urn.pick<S: Source>(self, edit pool: Pool, edit reader: Reader<S>) -> Size
     fails Dry | S.Failure {
+  proved require not reader.has_failed, @count_above_zero() > 0
+  claim fails == reader.has_failed
+  claim if succeeds { result < @values().size and @values()[result] > 0 }
+  claim every stream: List<Bool> {
+    if reader.is_reading(stream) {
+      (old reader).is_reading(stream)
+        and choice(stream, (old pool).state(old reader), @values())
+          == if succeeds { Drawn { answer: result, after: pool.state(reader) } } else { none }
+    }
+  }
+
+  proof certain_if_alone(@values())
   if @above_zero == 1 { return @sums.span_at(Nat.zero()).index }
 
-  total = @sums.total()
+  proof width_is_size(u64(@size() - 1))
   depth = pool.digits_to_draw((@size() - 1).bit_width())
   cell = pool.draw_digits(depth, edit reader)
-  span = @sums.span_at(total.mul(Nat.from_u64(cell)).shr(depth))
-  first = Boundary.of_big(span.start, total).first_cell_above(depth)
-  end = Boundary.of_big(span.end, total).cells_below(depth)
-  if cell >= end { return walk_on(@sums, span, cell, depth, edit reader) }
+  Placing { span, first, end } = place_cell(@sums, cell, depth)
+  if cell >= end { return walk_spans(@sums, span, cell, depth, edit reader) }
 
   pool.put_back(cell - first, end - first)
   span.index
 }
 
-// Finishes a draw whose cell starts in `first_span` and ends beyond it, by reading one more digit
-// at a time. It's `weights.walk_exactly`, with a search of the tree in place of a scan.
-fn walk_on<S: Source>(
-  sums: SumTree,
-  take first_span: Span,
-  cell: u64,
-  first_depth: Depth,
-  edit reader: Reader<S>,
-) -> Size fails Dry | S.Failure {
-  // Lengths are scaled so that a cell is always `total` long. `gap` is the distance from the start
-  // of the cell to the end of the span, so it stays short however many digits are read.
-  total = sums.total().to_integer()
-  var span = first_span, depth: Size = first_depth
-  var gap = span.end.shl(depth).to_integer().sub(total.mul_int(Int(cell)))
-  while gap.compare(total) < 0 {
-    depth = Size.of(depth + 1) else panic("a draw can follow only 2^56 digits")
-    gap = gap.shl(1)
-    if reader.read_bits(1) == 1 { gap = gap.sub(total) }
-    if gap.sign() <= 0 {
-      next = sums.span_at(span.end.add(gap.magnitude.shr(depth)))
-      passed = next.end.checked_sub(span.end) else never
-      gap = gap.add(passed.shl(depth).to_integer())
-      span = next
-    }
-  }
-
-  span.index
-}
+// The claims above are written in terms of these definitions.
 
 // The urn's present weights.
 pub spec fn Urn.values(self) -> [Int] { @sums.values() }
+
+// Whether these are different indexes of the weights, none of which is zero.
+pub spec fn are_winners(winners: [Int], weights: [Int]) -> Bool {
+  is_selection(winners, weights.size) and every winner in winners { weights[winner] > 0 }
+}
+
+// One weight is the whole sum just when it's the only one above zero.
+proof fn certain_if_alone(weights: [Int]) {
+  require count_above_zero(weights) > 0, every weight in weights { weight >= 0 }
+  claim are_weights(weights)
+  claim every weight in weights {
+    (weight == weights.sum()) == (weight > 0 and count_above_zero(weights) == 1)
+  }
+
+  prove every at, weight in weights {
+    (weight == weights.sum()) == (weight > 0 and count_above_zero(weights) == 1)
+  } by {
+    others = weights.with_item_at(at, 0)
+    prove others.sum() == weights.sum() - weight
+    prove count_above_zero(others) == count_above_zero(weights) - Int(weight > 0)
+    prove (others.sum() == 0) == (count_above_zero(others) == 0)
+  }
+}
+
+proof fn raffle_stays_dry(stream: [Bool], state: State, weights: [Int], done: Int, count: Int) {
+  require done <= count, raffle(stream, state, weights, done) is none
+  decreases count - done
+  claim raffle(stream, state, weights, count) is none
+
+  if done < count { raffle_stays_dry(stream, state, weights, done, count - 1) }
+}
