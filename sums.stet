@@ -97,8 +97,9 @@ pub fn SumTree.push(edit self, take weight: Nat) {
     return
   }
 
-  @size += 1
-  _ = @set(@size - 1, weight)
+  index = @size
+  @size = index + 1
+  _ = @set(index, weight)
 }
 
 // With the weights laid end to end from 0, entry `index` covers `start` up to but not `end`.
