@@ -33,8 +33,10 @@ pub spec fn Pool.state<S: Source>(self, reader: Reader<S>) -> State {
   State { at: reader.bits_used(), value: @value, range: @range, draws: @draws }
 }
 
-// Whether a number below `range` can be put back.
-pub spec fn Pool.has_room(self, range: Int) -> Bool { @range * range <= u64.max_value() }
+// Whether a number below `range` can be put back. If this called `u64.max_value()`, a careful
+// program that has a Map, as any deal does, would have to assume that it returns, and lose all its
+// bounds.
+pub spec fn Pool.has_room(self, range: Int) -> Bool { @range * range < 1 << 64 }
 
 // Returns how many bits the next draw keeps in the pool beyond those that it needs. Each one halves
 // the chance that the draw has to start again, which is when randomness is lost. But they're read

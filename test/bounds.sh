@@ -13,7 +13,7 @@ cat > src/main.stet <<'END'
 must only panic explicitly
 
 import big { Nat }
-import me/fairdraw { ByteSource, Chunk, Sampler, Source, Weights }
+import me/fairdraw { ByteSource, Chunk, Sampler, Source, Urn, Weights }
 import random
 
 data Unplugged {}
@@ -60,10 +60,62 @@ fn draw_each<S: Source>(take source: S, count: Int, limit: Int, shares: [Int], b
   if sampler.below_big(big_limit).compare(big_limit) >= 0 { never }
 }
 
-fn draw_with_any_arguments<S: Source>(take source: S) {
+fn deal_each<S: Source>(take source: S, count: Int, limit: Int, big_limit: Nat) {
+  require 0 <= count <= limit
+
+  var sampler = Sampler.new(source), names = Env.args()
+  size = names.size
+  sampler.shuffle(edit names)
+  if names.size != size { never }
+
+  dealt = sampler.deal(count, limit)
+  if dealt.size != count { never }
+  for number in dealt {
+    if number < 0 or number >= limit { never }
+  }
+
+  big_dealt = sampler.deal_big(count, big_limit)
+  if big_dealt.size != count { never }
+  for number in big_dealt {
+    if number.compare(big_limit) >= 0 { never }
+  }
+}
+
+// An urn that's made elsewhere is known by its `size()`.
+fn raffle<S: Source>(edit sampler: Sampler<S>, edit urn: Urn, count: Int, prizes: [Int]) {
+  require count >= 0, urn.size() == prizes.size
+
+  _ = prizes[sampler.draw(urn)]
+  winners = sampler.draw_winners(edit urn, count) catch _ {
+    if urn.size() != prizes.size { never }
+    return
+  }
+
+  if winners.size != count or urn.size() != prizes.size { never }
+  for winner in winners { _ = (prizes[winner], urn.weight(winner)) }
+}
+
+fn raffle_each<S: Source>(take source: S, count: Int, shares: [Int], big_shares: [Nat]) {
+  require count >= 0
+
+  var sampler = Sampler.new(source), urn = Urn.new(shares), big_urn = Urn.from_big(big_shares)
+  raffle(edit sampler, edit urn, count, shares)
+
+  big_urn.add(1)
+  big_urn.add_big(big_urn.total())
+  big_urn.set(0, 1)
+  big_urn.set_big(1, Nat.zero())
+  if sampler.draw(big_urn) >= big_shares.size + 2 { never }
+}
+
+fn draw_with_any_arguments<S: Source + Copy>(source: S) {
   shares = Env.args().map(arg => arg.to_int() else 0)
   big_shares = shares.map(share => Nat.from_u64(u64.wrap(share)).shl(Random.below(1000)))
   draw_each(source, Random.below(65), 1 + Random.below(Int.max_value()), shares, big_shares)
+
+  limit = Random.below(Int.max_value())
+  deal_each(source, Random.below(limit + 1), limit, Nat.from_bytes(Random.bytes(20)))
+  raffle_each(source, Random.below(Int.max_value()), shares, big_shares)
 }
 
 fn main() {
