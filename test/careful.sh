@@ -12,7 +12,7 @@ write() {
   cat > src/main.stet <<END
 must only panic explicitly
 
-import me/fairdraw { ByteSource, Chunk, Sampler, Source, Weights }
+import me/fairdraw { ByteSource, Chunk, Sampler, Source, Urn, Weights }
 ${3-}
 
 fn main() {
@@ -79,6 +79,14 @@ write 'ByteSource.new(List.filled(64, u8(0)))' 'limit = Nat.from_u64(10).pow(30)
   rest = limit.checked_sub(sampler.below_big(limit)) else never
   Console.print("{rest}")' 'import big { Nat }'
 prints 1000000000000000000000000000000
+
+write 'ByteSource.new(Random.bytes(128))' 'var names = ["ann", "bob", "cy", "di", "ed"]
+  sampler.shuffle(edit names)
+  var picked = List<Str>(), urn = Urn.new([5, 0, 3, 2, 4])
+  for at in sampler.deal(3, 5) { picked.push(names[at]) }
+  for winner in sampler.draw_winners(edit urn, 2) { picked.push(names[winner]) }
+  Console.print("{picked.size} {names.sorted().join(",")}")'
+prints '5 ann,bob,cy,di,ed'
 
 # An index that really can be out of range is refused, and for that reason. The byte isn't fixed,
 # since a release may work out the draw from one that is, and rightly accept it if it's in range.
