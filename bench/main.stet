@@ -1,14 +1,14 @@
 // Prints the time and the bits that each kind of draw takes.
 
 import big { Nat }
-import fairdraw { Dry, Sampler, Weights }
+import fairdraw { Dry, Sampler, TooFewEntries, Urn, Weights }
 import random { Rng }
 
 const rounds = 40
 
 // Reports the best round, since a busy machine only ever adds time. The answers are added up and
 // printed so that the compiler can't drop the work.
-fn measure(name: Str, draws: Int, draw: fn(edit Sampler<Rng>) -> u64 fails Dry) {
+fn measure(name: Str, draws: Int, draw: fn(edit Sampler<Rng>) -> u64 fails Dry | TooFewEntries) {
   var sampler = Sampler.new(random.new(1)), checksum: u64 = 0, best = F64.infinity()
   for _ in 0..rounds {
     start = Clock.monotonic()
@@ -57,4 +57,16 @@ fn main() {
   )
   measure("choose, a million weights", many, (edit sampler) => u64(sampler.choose(million)))
   measure("float()", many, (edit sampler) => sampler.float().bits())
+
+  var deck = List.filled_by(52, at => u64(at))
+  measure("shuffle, 52 items", many / 50, (edit sampler) => {
+    sampler.shuffle(edit deck)
+    deck[0]
+  })
+
+  measure("deal(5, 52)", many / 10, (edit sampler) => u64(sampler.deal(5, 52)[4]))
+  small_urn = Urn.new([1, 2, 3, 4])
+  large_urn = Urn.new(List.filled_by(1_000_000, at => 1 + at % 50))
+  measure("draw, an urn of 4", many / 10, (edit sampler) => u64(sampler.draw(small_urn)))
+  measure("draw, an urn of a million", many / 50, (edit sampler) => u64(sampler.draw(large_urn)))
 }

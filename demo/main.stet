@@ -2,7 +2,7 @@
 // out.
 
 import big { Nat }
-import fairdraw { ByteSource, Chunk, Sampler, Source, Weights }
+import fairdraw { ByteSource, Chunk, Sampler, Source, Urn, Weights }
 
 // A source of your own only has to hand over its next bits.
 type SystemBits {}
@@ -26,6 +26,14 @@ fn show_each_draw() {
     "An event with odds of 1 in a googol: {sampler.chance_big(Nat.from_u64(1), googol)}"
   )
   Console.print("A float: {sampler.float()}")
+
+  var names = ["Ann", "Bob", "Cy", "Di", "Ed"]
+  sampler.shuffle(edit names)
+  Console.print("A running order: {names}")
+  Console.print("Three records to audit, of a billion: {sampler.deal(3, 1_000_000_000)}")
+
+  var tickets = Urn.new([5, 0, 3, 2, 4])
+  Console.print("Two winners, who are never entrant 1: {sampler.draw_winners(edit tickets, 2)}")
   Console.print("All of that took {sampler.bits_used()} bits.")
 }
 
