@@ -1,11 +1,11 @@
 # fairdraw
-A Stet package that turns fair bits into exactly distributed integers, events, weighted choices and doubles. It never rounds a probability, and it saves what each draw leaves over, so a long run of dice takes 2.585 bits each.
+A Stet package that turns fair bits into exactly distributed integers, events, weighted choices, doubles, shuffles, deals and raffles. It never rounds a probability, and it saves what each draw leaves over, so a long run of dice takes 2.585 bits each.
 
 Add it with `stet add DIR me/fairdraw`, where DIR is this folder.
 
 ```stet
 import big { Nat }
-import me/fairdraw { ByteSource, Sampler, Weights }
+import me/fairdraw { ByteSource, Sampler, Urn, Weights }
 
 fn main() {
   var sampler = Sampler.new(ByteSource.new(Random.bytes(128)))
@@ -14,6 +14,12 @@ fn main() {
   prize = sampler.choose(Weights.new([70, 29, 0, 1]))  // This is never 2.
   ticket = sampler.below_big(Nat.from_u64(10).pow(100))
   Console.print("{die} {rains} {prize} {ticket} {sampler.float()}")
+
+  var names = ["ann", "bob", "cy", "di"], tickets = Urn.new([5, 0, 3, 2])
+  sampler.shuffle(edit names)
+  audited = sampler.deal(3, 1_000_000)  // No record comes up twice.
+  winners = sampler.draw_winners(edit tickets, 2)  // These now have no tickets.
+  Console.print("{names} {audited} {winners}")
 }
 ```
 
@@ -40,7 +46,7 @@ An auditor can replay either from integer draws. A shuffle of n items has a coun
 
 They take just the bits that those draws do, and leave later draws the same. So asking for a longer deal never changes how it starts. To replay a deal whose list is too long to make, find its item i like this: start with `x = partner[i]`, and for each `place` from i - 1 down to 0, set `x = place` if `partner[place] == x`.
 
-A deal's time and memory grow with its count, and only with the number of digits in its limit. A shuffle takes any kind of item, and needs 8 bytes for each. It makes all of its draws before it moves anything, so if it fails, the list is as it was. A seeded generator has only 2^64 seeds, which can't reach every order of more than 20 items.
+A deal's time and memory grow with its count times the number of digits in its limit, and not with the limit itself. A shuffle takes any kind of item, and needs 8 bytes for each. It makes all of its draws before it moves anything, so if it fails, the list is as it was. A seeded generator has only 2^64 seeds, which can't reach every order of more than 20 items.
 
 ## Urns
 An `Urn` holds weights that can change between draws. It may be empty or all zero, and its entries keep their indexes.
@@ -59,20 +65,25 @@ Each draw from an urn gives the same index, takes the same bits and leaves later
 
 Asking for more winners than there are weights above zero, or for one index when there's none, fails with `TooFewEntries`. That takes no bits, and the sampler can still be used. Whatever a draw fails with, it gives no winners and leaves the urn as it was.
 
+A draw or a change takes a step for each doubling of the urn's size, and a step takes longer once the sums outgrow a machine word. Only adding an entry ever visits them all, once each time the size doubles. Making an urn of a million entrants and drawing 100,000 winners takes about 0.25 s, or 0.6 s with weights of 200 bits. If the weights never change, a table is quicker.
+
 ## Sources
 A source is a `ByteSource`, a seeded `random.new(seed)`, or any type of yours that meets `Source` by handing over 1 to 64 bits at a time. demo/main.stet makes one from the system's random bits, which never runs dry. Run it with `stet run demo/main.stet`.
 
 Give each sampler bits of its own. Two samplers that are given one `ByteSource` or generator each get a copy of it, and so use the same bits. That's only what you want if you're replaying a source.
 
-A draw gives an answer only once the bits have settled it. If the source ends before that, the draw fails with `Dry`. A failure of the source's own is passed on. After either, every draw from that sampler fails with `Dry`. Some outcomes need more bits than others, so trying a cut-off event, choice or float again would favor the quick ones, and so would dropping it and keeping the rest. From sources of one byte, that makes `chance(1, 10)` come true 8.6% of the time. Give the sampler enough bits for all of your draws, and have a source wait if its bits are only late.
+A draw gives an answer only once the bits have settled it. If the source ends before that, the draw fails with `Dry`. A failure of the source's own is passed on. After either, every draw from that sampler fails with `Dry`, even one that needs no bits or asks for too many winners. Some outcomes need more bits than others, so trying a cut-off draw again would favor the quick ones, and so would dropping it and keeping the rest. From sources of one byte, that makes `chance(1, 10)` come true 8.6% of the time. Give the sampler enough bits for all of your draws, and have a source wait if its bits are only late.
 
 ## In a careful program
 Under `must only panic explicitly`, a program has to prove its own indexes, sums and divisions. It can rely on these, with any source and no check of its own on the answer:
 - `below(limit)` is at least 0 and less than `limit`, and `below_big(limit)` is less than `limit`.
 - `bits(n)` is less than 2^n.
 - `choose` gives an index of the list that the table was made from, and the weight there isn't zero.
+- `shuffle` keeps the list's size.
+- `deal`, `deal_big` and `draw_winners` give exactly `count` answers, and each integer that's dealt is at least 0 and less than `limit`.
+- `draw` and each winner are below the urn's `size()`, and no draw changes that size.
 
-So `names[sampler.below(3)]` proves and releases if there are three names, and `names[sampler.below(4)]` is refused if it could be out of range. Where a table is made in one place and used in another, say what you need of its weights, `table.values()`, in a claim or as in `proved require table.values().size == names.size`.
+So `names[sampler.below(3)]` proves and releases if there are three names, and `names[sampler.below(4)]` is refused if it could be out of range. Where a table is made in one place and used in another, say what you need of its weights, `table.values()`, in a claim or as in `proved require table.values().size == names.size`. For an urn, `require urn.size() == names.size` will do.
 
 Such a program proves the package's claims again for its own source, which takes some 10 to 30 seconds the first time. One that asks for no proofs doesn't have to prove any of them.
 
@@ -102,11 +113,21 @@ These times include a seeded generator, on a 2.1 GHz Xeon. `stet build bench/mai
 | `choose` from 1, 2, 3 and 4 | 13 | 1.846 |
 | `choose` from a million weights | 100 | 13.41 |
 | `float()` | 6 | 54 |
+| `shuffle` of 52 items | 510 | 225.581 |
+| `deal(5, 52)` | 125 | 28.216 |
+| `draw` from an urn of 1, 2, 3 and 4 | 160 | 1.846 |
+| `draw` from an urn of a million | 720 | 19.68 |
 
 ## What's proved
 These hold at every size and every stage of a run, for a source that gives any chunks at all and may end or fail at any point (proved.stet).
 
-**A draw depends on the bits alone.** model.stet says what each draw gives, as arithmetic on one list of bits. The sampler gives just that answer, takes just those bits and saves just that leftover, however the source cuts them up. It fails just when the source ends or fails before the bits settle the draw. After that every draw fails with `Dry`, and the source isn't asked again.
+**A draw depends on the bits alone.** model.stet says what each draw gives, as arithmetic on one list of bits. The sampler gives just that answer, takes just those bits and saves just that leftover, however the source cuts them up. It fails just when the source ends or fails before the bits settle the draw, or an urn has too few weights above zero. After a failure of the source every draw fails with `Dry`, and the source isn't asked again.
+
+**Shuffles and deals follow their recipe,** so a deal is the start of the shuffled list, and a longer one starts the same. A shuffle loses no item, and nothing that's dealt is repeated or out of range. Each order or ordered selection comes from exactly one list of integer draws.
+
+**An urn draws what a new table would,** with the same bits and the same leftover, and so does each winner in turn. Nobody wins twice in one call or with a weight of zero, and only the winners' weights change. Its size, weights, total and count above zero are those of a plain list that's had the same changes.
+
+**A call that fails leaves your list or urn as it was.** Asking for too many winners leaves the sampler as it was too.
 
 **A `ByteSource` hands over each of its bytes once,** in order, and ends only when none is left.
 
@@ -123,16 +144,16 @@ These hold at every size and every stage of a run, for a source that gives any c
 **A draw can't go on forever without reading.** A source that isn't fair can still keep it reading, as a stream of only 1 bits does to `below(3)`.
 
 ### Where the proofs stop
-- They count cases. The last step, from those counts to the probabilities of a whole run, is an argument on paper: each draw leaves the uniform value that the next one needs, a power of two takes its bits as they are, and a wide integer is the first try that's below its limit.
+- They count cases. The last step, from those counts to the probabilities of a whole run, is an argument on paper: each draw leaves the uniform value that the next one needs, a power of two takes its bits as they are, a wide integer is the first try that's below its limit, and the probability of a shuffle, a deal or a raffle is the product of its draws'.
 - They start from a record of the chunks that the source handed over, which `Reader.fetch` keeps. That it records each chunk, and gives up only when the source does, is only tested. So are the bits that a seeded generator hands over.
-- They assume the claims of Stet's `big` package and standard library, and that memory doesn't run out. Nothing can show that your source is fair.
+- They assume the claims of Stet's `big` package and standard library, and that memory doesn't run out. That includes the room in a deal's `Map`, which is enough for a count of 2^32 - 1. Nothing can show that your source is fair.
 
 ## What's tested
-- **Exact probabilities, from end to end.** Small draws, alone and in sequence, are run on every string of bits to a depth of 26 to 60, and no outcome may exceed its share. Pools with reserves of 3 to 13 bits are run on every saved value too, and what they keep has to be uniform (pool.tests). Large numbers and long runs are compared with a plain version (tests/plain.tests). Floats are compared with their digits at every exponent.
+- **Exact probabilities, from end to end.** Small draws, alone and in sequence, are run on every string of bits to a depth of 26 to 60, and no outcome may exceed its share. Pools with reserves of 3 to 13 bits are run on every saved value too, and what they keep has to be uniform (pool.tests). Large numbers and long runs are compared with a plain version (tests/plain.tests). Floats are compared with their digits at every exponent. Small shuffles, deals and raffles are run on every string too. Larger ones are compared with the recipe above, or with a table that's remade for each draw.
 - **The same bits give the same draws,** however the source cuts them up. One seed's draws are pinned.
 - **A dry source is an error,** at exactly the draw where the plain version runs out. Every kind of draw still fails when the source works again.
 - **A caller's mistakes panic** (tests/mistakes.tests).
 - **The number of bits used,** which no proof limits. tests/thrift.tests tries lone draws, and long runs from one seed with tables of up to a million weights.
-- **Size.** test/large.stet tries limits and odds of 100 million bits, a million weights, ten million dice and eight million floats.
-- **Time,** which no proof limits. test/large.stet checks that a new sampler's choice doesn't visit every weight.
+- **Size.** test/large.stet tries limits and odds of 100 million bits, a million weights, ten million dice, eight million floats, a shuffle of three million, a deal of a million and a million winners.
+- **Time,** which no proof limits. test/large.stet checks that a new sampler's choice doesn't visit every weight, that an urn's draws and changes don't either, and that 100,000 winners from a new urn of a million take under a second.
 - **Importing.** test/importer.sh runs the example above in a new program, which doesn't have to prove any of this again. test/bounds.sh has a careful program prove each bound, for any arguments and bits, from a `ByteSource`, a generator and a source of its own. test/careful.sh releases and runs some everyday ones, and checks that an index that can be out of range is refused.
