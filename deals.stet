@@ -17,6 +17,7 @@ internal fn dealt_by(partners: [Int], limit: ProofOnly<Int>) -> List<Int> {
   for place, partner in partners {
     spec list = shuffled(partners[..place], limit)
 
+    // What's dealt is the list so far, and `moved` describes the rest of it.
     invariant dealt == list[..place]
     invariant every later in place..limit { list[later] == (moved.get(later) else later) }
 

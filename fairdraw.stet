@@ -365,7 +365,6 @@ pub fn Sampler.shuffle<S, T: Any>(edit self, edit items: [T]) fails Dry | S.Fail
 
   partners = @draw_partners(items.size, items.size)
   for place, partner in partners {
-    invariant is_permutation(items, old items)
     invariant every at, from in shuffled(partners[..place], size) {
       0 <= from < size and identical(items[at], (old items)[from])
     }

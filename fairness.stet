@@ -212,8 +212,6 @@ pub proof fn every_selection_can_be_dealt(selection: [Int], limit: Int) {
     earlier = partners_for(selection[..place], limit)
     every_selection_can_be_dealt(selection[..place], limit)
     swaps_lose_nothing(earlier, limit, number)
-    prove partners[..place] == earlier
-    prove place <= partners[place] < limit
   }
 }
 
@@ -228,11 +226,8 @@ pub proof fn other_partners_deal_another_selection(partners: [Int], others: [Int
 
   if count > 0 {
     place = count - 1
-    later_swaps_keep_the_start(partners, place, limit)
-    later_swaps_keep_the_start(others, place, limit)
     other_partners_deal_another_selection(partners[..place], others[..place], limit)
     swaps_repeat_nothing(partners[..place], limit)
-    prove shuffled(partners, limit)[place] == shuffled(others, limit)[place]
   }
 }
 
@@ -251,8 +246,10 @@ pub proof fn longer_deal_starts_the_same(
       and shorter.answers == longer.answers[..count]
   }
 
+  // The longer deal begins with the same partners.
   partners_go_on(stream, state, count, longer_count, limit)
   if model.partners(stream, state, longer_count, limit) is some(longer) {
+    // Its other swaps are all further on.
     later_swaps_keep_the_start(longer.answers, count, limit)
   }
 }

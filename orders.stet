@@ -51,8 +51,6 @@ pub proof fn swaps_lose_nothing(partners: [Int], limit: Int, number: Int) {
 
   if partners.size > 0 {
     swaps_lose_nothing(partners[..partners.size - 1], limit, number)
-  } else {
-    prove shuffled(partners, limit)[number] == number
   }
 }
 

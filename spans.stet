@@ -25,7 +25,6 @@ internal fn place_cell(sums: SumTree, cell: u64, depth: Depth) -> Placing {
 
   total = sums.total()
   proof power_is_shift(depth)
-  proof rounds_down(cell * values.sum(), 1 << depth, 0, values.sum())
   span = sums.span_at(total.mul(Nat.from_u64(cell)).shr(depth))
   proof rounds_down(cell * values.sum(), 1 << depth, span.start.value(), span.end.value())
   lower = Boundary.of_big(span.start, total)
@@ -66,7 +65,6 @@ internal fn walk_spans<S: Source>(
   var cursor = Cursor.new(sums, span, cell, depth)
   loop {
     decreases reader.bits_to_go()
-    invariant not reader.has_failed and cursor.is_within(values)
     invariant every stream: List<Bool> {
       if reader.is_reading(stream) {
         (old reader).is_reading(stream)
@@ -125,7 +123,6 @@ fn move_on(sums: SumTree, edit span: Span, edit gap: Integer, depth: Size) {
 
   proof power_is_shift(depth)
   proof divides_past(span.end.value(), gap.magnitude.value(), 1 << depth)
-  proof rounds_down(cell_start, 1 << depth, 0, sums.values().sum())
   next = sums.span_at(span.end.add(gap.magnitude.shr(depth)))
   proof rounds_down(cell_start, 1 << depth, next.start.value(), next.end.value())
   passed = next.end.checked_sub(span.end) else never

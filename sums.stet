@@ -29,14 +29,7 @@ pub fn SumTree.new(take weights: List<Nat>) -> SumTree {
   height = max(size - 1, 0).bit_width()
   leaves = 1 << height
   var nodes = List.filled(2 * leaves, Amount.small(0))
-  for index, weight in take weights {
-    invariant nodes.size == 2 * leaves
-    invariant every at in 0..leaves {
-      nodes[leaves + at].value() == if at < index { (old weights)[at].value() } else { 0 }
-    }
-
-    nodes[leaves + index] = Amount.of(weight)
-  }
+  for index, weight in take weights { nodes[leaves + index] = Amount.of(weight) }
 
   spec filled = nodes
   for node in reverse 1..leaves {
@@ -53,7 +46,6 @@ pub fn SumTree.total(self) -> Nat {
   claim result.value() == @values().sum()
 
   proof @level_sums_to_root(@height)
-  proof @leaves_are_the_weights()
   @nodes[1].to_nat()
 }
 
@@ -75,7 +67,6 @@ pub fn SumTree.set(edit self, index: Size, take weight: Nat) -> Nat {
   before = replace(edit @nodes[node], Amount.of(weight))
   spec changed = @nodes
   while node > 1 {
-    invariant 1 <= node < @nodes.size and @nodes.size == 2 * leaves
     invariant @nodes[leaves..] == changed[leaves..]
     invariant every other in 1..leaves { other == node / 2 or adds_up(@nodes, other) }
 
@@ -111,14 +102,12 @@ internal fn SumTree.span_at(self, point: Nat) -> Span {
   claim result.is_in(@values()) and result.start.value() <= point.value() < result.end.value()
 
   proof @level_sums_to_root(@height)
-  proof @leaves_are_the_weights()
   var node = 1, offset = Amount.of(point)
   for level in 0..@height {
     invariant 1 << level <= node < 2 * (1 << level) and offset.value() < @nodes[node].value()
     invariant point.value() == @sum_of(1 << level, node) + offset.value()
 
     proof @children_have_the_same_sum(1 << level, node)
-    prove adds_up(@nodes, node)
     node *= 2
     if offset.checked_sub(@nodes[node]) is some(rest) {
       offset = rest
@@ -165,10 +154,7 @@ proof fn SumTree.children_have_the_same_sum(self, from: Int, to: Int) {
   decreases to
   claim @sum_of(2 * from, 2 * to) == @sum_of(from, to)
 
-  if from < to {
-    @children_have_the_same_sum(from, to - 1)
-    prove adds_up(@nodes, to - 1)
-  }
+  if from < to { @children_have_the_same_sum(from, to - 1) }
 }
 
 proof fn SumTree.level_sums_to_root(self, level: Int) {
@@ -180,13 +166,4 @@ proof fn SumTree.level_sums_to_root(self, level: Int) {
     @level_sums_to_root(level - 1)
     @children_have_the_same_sum(1 << (level - 1), 1 << level)
   }
-}
-
-proof fn SumTree.leaves_are_the_weights(self) {
-  spec leaves = 1 << @height
-
-  claim @sum_of(leaves, 2 * leaves) == @values().sum()
-  claim every index in 0..=@size { @sum_of(leaves, leaves + index) == @values()[..index].sum() }
-
-  prove @sum_of(leaves + @size, 2 * leaves) == 0
 }

@@ -233,15 +233,6 @@ proof fn certain_if_alone(weights: [Int]) {
   claim every weight in weights {
     (weight == weights.sum()) == (weight > 0 and count_above_zero(weights) == 1)
   }
-
-  prove every at, weight in weights {
-    (weight == weights.sum()) == (weight > 0 and count_above_zero(weights) == 1)
-  } by {
-    others = weights.with_item_at(at, 0)
-    prove others.sum() == weights.sum() - weight
-    prove count_above_zero(others) == count_above_zero(weights) - Int(weight > 0)
-    prove (others.sum() == 0) == (count_above_zero(others) == 0)
-  }
 }
 
 proof fn raffle_stays_dry(stream: [Bool], state: State, weights: [Int], done: Int, count: Int) {
