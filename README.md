@@ -85,7 +85,7 @@ Under `must only panic explicitly`, a program has to prove its own indexes, sums
 
 So `names[sampler.below(3)]` proves and releases if there are three names, and `names[sampler.below(4)]` is refused if it could be out of range. Where a table is made in one place and used in another, say what you need of its weights, `table.values()`, in a claim or as in `proved require table.values().size == names.size`. For an urn, `require urn.size() == names.size` will do.
 
-Such a program proves the package's claims again for its own source, which takes some 10 to 30 seconds the first time. One that asks for no proofs doesn't have to prove any of them.
+Such a program proves the package's claims again for its own source, which takes some 10 to 30 seconds the first time, or a minute if it makes every kind of draw. One that asks for no proofs doesn't have to prove any of them.
 
 ## Bits and speed
 If a sampler's very first draw is an event or a choice, it stops at the first bit that settles it, so such an event takes 2 bits on average at most, however long its odds are. Later draws also keep a reserve, which grows slowly to at most 63 bits.

@@ -69,4 +69,8 @@ fn main() {
   large_urn = Urn.new(List.filled_by(1_000_000, at => 1 + at % 50))
   measure("draw, an urn of 4", many / 10, (edit sampler) => u64(sampler.draw(small_urn)))
   measure("draw, an urn of a million", many / 50, (edit sampler) => u64(sampler.draw(large_urn)))
+  measure("draw_winners, 3 from an urn of 4", many / 10, (edit sampler) => {
+    var urn = copy small_urn
+    u64(sampler.draw_winners(edit urn, 3)[2])
+  })
 }
