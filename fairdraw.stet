@@ -4,6 +4,7 @@ pub module
 
 import big { Nat, limbs_value }
 import ./deals { dealt_by, dealt_by_big }
+import ./doubles { Doubles, double_of, fraction_bits, narrow }
 import ./model {
   Drawn, DrawnList, State, after_wins, are_partners, choice, event, high_limit, integer,
   is_gap_above, is_short_of_a_double, narrow_integer, raffle, shuffled, wide_integer,
@@ -28,9 +29,6 @@ pub type Weights = weights.Weights
 pub type BadWeights = weights.BadWeights
 pub type Urn = urns.Urn
 pub type TooFewEntries = urns.TooFewEntries
-
-// A double stores this many binary digits after its leading one.
-const fraction_bits = 52
 
 // A number that has this many zeros after its binary point is subnormal, and has no leading one.
 const subnormal_zeros = 1022
@@ -343,6 +341,23 @@ pub fn Sampler.float(edit self) -> F64 fails Dry | S.Failure {
   }
 
   F64.from_bits(bits)
+}
+
+// Returns a uniform real number from `low` up to but not including `high`, rounded down to a
+// double. So every double in that range can come up, in proportion to the distance to the next one,
+// and a zero is never -0. From 0 to 1, it gives the same draws as `float`.
+pub fn Sampler.float_between(edit self, low: F64, high: F64) -> F64 fails Dry | S.Failure {
+  require low.is_finite(), high.is_finite(), low < high
+
+  @reader.check_usable()
+  range = Doubles.between(low, high)
+  loop {
+    cell = range.first_cell() + @below(range.cell_count())
+    rank = narrow(cell, range.scale(), edit @reader)
+
+    // The cell at the end that's nearer 0 may stick out of the range.
+    if range.has(rank) { return double_of(rank) }
+  }
 }
 
 // Puts the items in an order that's exactly as likely as any other. If it fails, none has moved.

@@ -48,6 +48,14 @@ pub fn draw_each(
   _ = sampler.float()
 }
 
+pub fn draw_between(take source: AnySource, low: F64, high: F64) {
+  require low.is_finite(), high.is_finite(), low < high
+  claim terminates
+
+  var sampler = Sampler.new(source)
+  _ = sampler.float_between(low, high)
+}
+
 // An item that can't be copied.
 pub unique type Item { id: Int }
 

@@ -1,7 +1,7 @@
 // A draw whose arguments give no probabilities has no right answer, so it has to panic.
 
 import big { Nat }
-import fairdraw { BadWeights, Dry, Sampler, TooFewEntries, Urn }
+import fairdraw { BadWeights, ByteSource, Dry, Sampler, TooFewEntries, Urn }
 import random { Rng }
 import sim
 import tasks
@@ -45,6 +45,25 @@ test "a limit below 1 panics" {
 test "a count of bits that isn't from 0 to 64 panics" {
   count = each(-1, 65)
   expect panics((edit sampler) => _ = sampler.bits(count))
+}
+
+test "a float's ends panic unless the low one is less than the high one" {
+  (low, high) = each((3.0, 3.0), (5.0, 2.0), (-0.0, 0.0), (0.0, -0.0), (-2.0, -5.0))
+  expect panics((edit sampler) => _ = sampler.float_between(low, high))
+}
+
+test "a float's ends panic unless both are finite" {
+  end = each(F64.infinity(), -F64.infinity(), F64.nan())
+  expect panics((edit sampler) => _ = sampler.float_between(0.0, end))
+  expect panics((edit sampler) => _ = sampler.float_between(end, 1.0))
+}
+
+test "a float's ends panic even if the sampler has failed" {
+  expect panics((edit _) => {
+    var sampler = Sampler.new(ByteSource.new([]))
+    expect sampler.bits(1) fails Dry {}
+    _ = sampler.float_between(5.0, 2.0)
+  })
 }
 
 test "a deal panics if its count is below 0 or above its limit" {

@@ -81,12 +81,14 @@ type Route =
   | big_deal
   | from_urn
   | winners
+  | float_between
   | float
   | no_bits
   | only_integer
   | sure_event
   | impossible_big_event
   | sure_choice
+  | only_float
   | empty_shuffle
   | lone_shuffle
   | empty_deal
@@ -112,12 +114,14 @@ fn draw(edit sampler: Sampler<Flaky>, route: Route) {
     :big_deal => _ = sampler.deal_big(3, Nat.from_u64(8))
     :from_urn => _ = sampler.draw(Urn.new([999, 1]))
     :winners => raffle(edit sampler, [999, 1], 2)
+    :float_between => _ = sampler.float_between(-10.0, 35.0)
     :float => _ = sampler.float()
     :no_bits => _ = sampler.bits(0)
     :only_integer => _ = sampler.below(1)
     :sure_event => _ = sampler.chance(1, 1)
     :impossible_big_event => _ = sampler.chance_big(Nat.zero(), Nat.from_u64(1))
     :sure_choice => _ = sampler.choose(Weights.new([0, 1]))
+    :only_float => _ = sampler.float_between(1.0, 1.0 + F64.epsilon())
     :empty_shuffle => shuffle(edit sampler, 0)
     :lone_shuffle => shuffle(edit sampler, 1)
     :empty_deal => _ = sampler.deal(0, 0)
