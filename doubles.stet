@@ -40,6 +40,23 @@ pub inline fn Doubles.first_cell(self) -> Cell { cell_of(@lowest, @scale()) }
 
 pub inline fn Doubles.cell_count(self) -> Int { cell_of(@highest, @scale()) - @first_cell() + 1 }
 
+// Returns an end whose gap is the only half of its cell that's in the range, if there is one.
+pub inline fn Doubles.lone_half(self) -> Rank? {
+  if gap_scale(@lowest) + 1 == gap_scale(@highest) and @lowest % 2 != 0 { return @lowest }
+  if gap_scale(@highest) + 1 == gap_scale(@lowest) and @highest % 2 == 0 { return @highest }
+  none
+}
+
+pub inline fn Doubles.without(self, end: Rank) -> Doubles {
+  require @lowest < @highest, end == @lowest or end == @highest
+
+  if end == @lowest {
+    Doubles { ..self, lowest: end + 1 }
+  } else {
+    Doubles { ..self, highest: end - 1 }
+  }
+}
+
 // Halves a cell by each of the next bits until it's one double's gap, and returns that double.
 internal inline fn narrow<S: Source>(
   start: Cell,

@@ -350,12 +350,19 @@ pub fn Sampler.float_between(edit self, low: F64, high: F64) -> F64 fails Dry | 
   require low.is_finite(), high.is_finite(), low < high
 
   @reader.check_usable()
-  range = Doubles.between(low, high)
+  var range = Doubles.between(low, high)
+
+  // Trying again wastes bits, and half a cell can be a quarter of a narrow range's tries.
+  if range.lone_half() is some(end) {
+    if @chance(1, 2 * range.cell_count() - 1) { return double_of(end) }
+    range = range.without(end)
+  }
+
   loop {
     cell = range.first_cell() + @below(range.cell_count())
     rank = narrow(cell, range.scale(), edit @reader)
 
-    // The cell at the end that's nearer 0 may stick out of the range.
+    // The cell at the end that's nearer 0 may still stick out, if there are over 2^51 of them.
     if range.has(rank) { return double_of(rank) }
   }
 }

@@ -110,3 +110,25 @@ test "100,000 choices among n weights use under 300 + 6√n bits more than their
 
   expect 0.0 <= excess_of_choices(shares, seed: 1) < 300.0 + 6.0 * F64(count).sqrt()
 }
+
+// The narrow ranges cross a power of two, so that one end's gap is half of the other's.
+test "100,000 floats between two ends use under 150 bits more than their information" {
+  step = F64.epsilon() / 2.0
+  (low, high) = each(
+    (-10.0, 35.0),
+    (0.1, 0.7),
+    (0.7, 1.3),
+    (1e-300, 1000.0),
+    (1.0, 1.0 + 6.0 * step),
+    (1.0 - step, 1.0 + 2.0 * step),
+    (-1.0 - 4.0 * step, -1.0 + 3.0 * step),
+  )
+
+  var sampler = Sampler.new(random.new(5)), information = 0.0
+  for _ in 0..100_000 {
+    drawn = sampler.float_between(low, high)
+    information += surprise((drawn.nextafter(high) - drawn) / (high - low))
+  }
+
+  expect 0.0 <= F64(sampler.bits_used()) - information < 150.0
+}
