@@ -9,6 +9,7 @@ type Whole = Int where it >= 0
 type Limbs = List<u64> where it.size <= 3
 type BitCount = Int where 0 <= it <= 64
 type Doublings = Int where 0 <= it <= 26
+type Finite = F64 where it.is_finite()
 type Wholes = List<Whole> where it.size <= 9
 type Bigs = List<Limbs> where it.size <= 5
 
@@ -21,6 +22,7 @@ type Draw =
   | choose(Wholes)
   | choose_big(Bigs)
   | float
+  | float_between(Finite, Finite)
 
 type Draws = List<Draw> where it.size <= 24
 
@@ -43,6 +45,10 @@ fn real_answer(edit sampler: Sampler<Script>, draw: Draw) -> Text {
     :choose(shares) => "{sampler.choose(Weights.new(with_a_one(shares)))}"
     :choose_big(shares) => "{sampler.choose(Weights.from_big(big_with_a_one(shares)))}"
     :float => "{sampler.float()}"
+    :float_between(a, b) => {
+      (low, high) = ends(a, b)
+      "{sampler.float_between(low, high)}"
+    }
   }
 }
 
@@ -56,7 +62,15 @@ fn plain_answer(edit model: Plain, draw: Draw) -> Text {
     :choose(shares) => "{model.choose(with_a_one(shares).map(nat))}"
     :choose_big(shares) => "{model.choose(big_with_a_one(shares))}"
     :float => "{model.float()}"
+    :float_between(a, b) => {
+      (low, high) = ends(a, b)
+      "{model.float_between(low, high)}"
+    }
   }
+}
+
+fn ends(a: F64, b: F64) -> (F64, F64) {
+  if a == b { (0.0, 1.0) } else { (min(a, b), max(a, b)) }
 }
 
 fn positive(limbs: [u64]) -> Nat { Nat.from_limbs(limbs).add(nat(1)) }
@@ -152,4 +166,41 @@ test "it agrees with the plain version on a table that takes the pool's widest d
   }
 
   expect sampler.bits_used() == model.used
+}
+
+// The doubles at and beside some of the places where the gaps change their width or their sign.
+fn awkward_ends() -> List<F64> {
+  var found: List<F64> = [0.0, -0.0]
+  for power in [
+    F64.from_bits(2),
+    F64.smallest_normal(),
+    0.5,
+    1.0,
+    2.0,
+    2.0.powi(64),
+    2.0.powi(1023),
+  ] {
+    for bits in power.bits() - 1..=power.bits() + 1 {
+      found.extend([F64.from_bits(bits), -F64.from_bits(bits)])
+    }
+  }
+
+  found + [F64.max_value(), -F64.max_value()]
+}
+
+// A run of equal bits leads to the first or the last cell, which may stick out of the range.
+test "it agrees with the plain version between any two awkward ends" {
+  var generator = random.new(1)
+  run = List.filled(each(0, 56, 130), each(false, true))
+  for low in awkward_ends() {
+    for high in awkward_ends().filter(end => end > low) {
+      stream = run + bits_of_words(List.filled_by(4, _ => generator.next()))
+      expect_agreement(
+        [:float_between(low, high), :float_between(low, high), :below(6)],
+        stream,
+        64,
+        0,
+      )
+    }
+  }
 }

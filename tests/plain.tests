@@ -1,7 +1,7 @@
 // A plain version of the sampler, which tests compare with the real one. It reads one bit at a
 // time, keeps every number as a Nat, and calls none of the package's code.
 
-import big { Nat }
+import big { Integer, Nat }
 
 pub data OutOfBits {}
 
@@ -110,4 +110,47 @@ pub fn Plain.float(edit self) -> F64 {
   }
 
   sum
+}
+
+// A double's exact value, as a multiple of the tiniest one.
+fn exact(number: F64) -> Integer {
+  (fraction, exponent) = number.frexp()
+  digits = Integer.from_float(fraction.ldexp(53)) else panic("it's finite")
+  digits.shl(exponent + 1074).shr(53)
+}
+
+fn next_up(number: F64) -> F64 { number.nextafter(F64.infinity()) }
+fn next_down(number: F64) -> F64 { number.nextafter(-F64.infinity()) }
+fn gap_above(number: F64) -> F64 { next_up(number) - number }
+
+// Picks a cell as wide as the widest gap, and halves it until no double is inside it. An end that
+// fills just half of its cell is decided first.
+pub fn Plain.float_between(edit self, low: F64, high: F64) -> F64 {
+  widest = max(gap_above(low), gap_above(next_down(high)))
+  scale = exact(widest).magnitude.bit_length() - 1
+  var from = low, to = high
+  if 2.0 * gap_above(low) == widest and low.floor_mod(widest) != 0.0 {
+    if @is_in_one_gap(low, low, high) { return low }
+    from = next_up(low)
+  } else if 2.0 * gap_above(next_down(high)) == widest and high.floor_mod(widest) != 0.0 {
+    if @is_in_one_gap(next_down(high), low, high) { return next_down(high) }
+    to = next_down(high)
+  }
+
+  first = exact(from).shr(scale)
+  count = exact(to).sub_int(1).shr(scale).sub(first).add_int(1)
+  loop {
+    cell = first.add(@below(count.magnitude).to_integer()).to_int() else panic("it has 53 digits")
+    var start = F64(cell) * widest, width = widest
+    while gap_above(start) < width {
+      width /= 2.0
+      start += F64(@bit()) * width
+    }
+
+    if from <= start < to { return start }
+  }
+}
+
+fn Plain.is_in_one_gap(edit self, number: F64, low: F64, high: F64) -> Bool {
+  @chance(exact(gap_above(number)).magnitude, exact(high).sub(exact(low)).magnitude)
 }

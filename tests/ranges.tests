@@ -93,6 +93,15 @@ test "the tiniest doubles can come up on both sides of 0, and a zero is never -0
   expect drawn_from(zeros(1074), -0.0, 1.0).bits() == 0
 }
 
+// The first cell starts at 0, so a stream of zeros leads below the range.
+test "a try that's outside the range is dropped, and never moved to an end" {
+  var sampler = playing(zeros(1074) + bits_of("1") + zeros(52))
+  expect sampler.float_between(tiniest, 1.0) == 0.5
+
+  var mirrored = playing(ones(1074) + bits_of("0") + ones(52))
+  expect mirrored.float_between(-1.0, -tiniest) == next_down(-0.5)
+}
+
 test "a range of one double takes no bits" {
   low = each(0.0, -tiniest, next_down(1.0), 1.0, -1.0, -F64.max_value(), next_down(F64.max_value()))
   var sampler = playing([])

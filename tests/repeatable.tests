@@ -16,3 +16,10 @@ test "the same bits give the draws that they always have" {
   expect sampler.float() == 0.5311630999473592
   expect sampler.bits_used() == 336
 }
+
+test "the same bits give the floats between two ends that they always have" {
+  var sampler = Sampler.new(random.new(2027))
+  expect sampler.float_between(-10.0, 35.0) == 23.64796181389057
+  expect sampler.float_between(0.7, 1.3) == 0.993235774869153
+  expect sampler.float_between(-1e300, -1e-300) == -2.7903324674300573e299
+}
