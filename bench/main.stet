@@ -57,6 +57,16 @@ fn main() {
   )
   measure("choose, a million weights", many, (edit sampler) => u64(sampler.choose(million)))
   measure("float()", many, (edit sampler) => sampler.float().bits())
+  measure(
+    "float_between(-10, 35)",
+    many,
+    (edit sampler) => sampler.float_between(-10.0, F64(six + 29)).bits(),
+  )
+  measure(
+    "float_between(0.7, 1.3)",
+    many,
+    (edit sampler) => sampler.float_between(0.7, F64(six + 7) / 10.0).bits(),
+  )
 
   var deck = List.filled_by(52, at => u64(at))
   measure("shuffle, 52 items", many / 50, (edit sampler) => {

@@ -26,6 +26,7 @@ fn show_each_draw() {
     "An event with odds of 1 in a googol: {sampler.chance_big(Nat.from_u64(1), googol)}"
   )
   Console.print("A float: {sampler.float()}")
+  Console.print("A temperature from -10 to 35: {sampler.float_between(-10.0, 35.0)}")
 
   var names = ["Ann", "Bob", "Cy", "Di", "Ed"]
   sampler.shuffle(edit names)

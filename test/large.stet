@@ -34,6 +34,32 @@ fn floats_are_even_at_every_scale() -> Bool {
   is_near(odd, 1 << 22) and every scale in 0..12 { is_near(counts[scale], 1 << (22 - scale)) }
 }
 
+// This range is too wide for a double to hold its width. Each side of 0 is as even as `float` is.
+fn widest_range_is_even_at_every_scale() -> Bool {
+  largest = F64.max_value()
+  var sampler = Sampler.new(random.new(9)), counts = [0; 24], odd = 0
+  for _ in 0..1 << 23 {
+    drawn = sampler.float_between(-largest, largest)
+    if not (-largest <= drawn < largest) { return false }
+    odd += Int(drawn.bits() & 1)
+    for scale in 0..12 {
+      counts[2 * scale + Int(drawn < 0.0)] += Int(drawn.abs() < largest / F64(1 << scale))
+    }
+  }
+
+  is_near(odd, 1 << 22) and every at, count in counts { is_near(count, 1 << (22 - at / 2)) }
+}
+
+// Each try narrows down to 0, which is just outside the range.
+fn endless_tries_run_dry() -> Bool {
+  var sampler = Sampler.new(ByteSource.new(List.filled(1_000_000, u8(0))))
+  _ = sampler.float_between(F64.from_bits(1), F64.max_value()) catch _ {
+    return sampler.bits_used() == 8_000_000
+  }
+
+  false
+}
+
 // That's four standard deviations or more.
 fn is_near(count: Int, expected: Int) -> Bool { (count - expected).pow(2) < 16 * expected }
 
@@ -181,6 +207,8 @@ fn long_deals_have_no_repeats() -> Bool {
 fn main() {
   confirm("ten million dice", dice_are_even_and_cheap)
   confirm("eight million floats", floats_are_even_at_every_scale)
+  confirm("eight million floats from the widest range", widest_range_is_even_at_every_scale)
+  confirm("a megabyte that keeps missing a range", endless_tries_run_dry)
   confirm("a limit of 100 million bits", huge_limit_takes_its_own_length)
   confirm("odds of 100 million bits", huge_odds_take_a_few_bits)
   confirm("a million weights of 950 bits", million_weights_keep_their_shares)
