@@ -3,8 +3,10 @@
 // range's widest gap, picks one, and halves it by each bit until it's a gap. It's all done in
 // integers, so nothing is rounded and no width overflows.
 
+import ./model { Walked, cell_holding, gap_number, is_gap, narrowed }
 import ./reader { Reader }
 import ./source { Dry, Source }
+import ./stream { followed_by, follows_in_two }
 
 // A double stores this many binary digits after its leading one.
 pub const fraction_bits = 52
@@ -27,6 +29,10 @@ pub data Doubles { lowest: Rank, highest: Rank } where lowest <= highest
 // Returns the doubles from `low` up to but not including `high`.
 pub inline fn Doubles.between(low: F64, high: F64) -> Doubles {
   require low.is_finite(), high.is_finite(), low < high
+  claim result.lowest == model.rank_of(low) and result.highest == model.rank_of(high) - 1
+  claim every number: F64 {
+    if result.lowest <= model.rank_of(number) <= result.highest { low <= number < high }
+  }
 
   Doubles { lowest: rank_of(low), highest: rank_of(high) - 1 }
 }
@@ -34,14 +40,24 @@ pub inline fn Doubles.between(low: F64, high: F64) -> Doubles {
 pub inline fn Doubles.has(self, rank: Rank) -> Bool { @lowest <= rank <= @highest }
 
 // Gaps widen away from 0, so the widest is at one of the ends.
-pub inline fn Doubles.scale(self) -> Scale { max(gap_scale(@lowest), gap_scale(@highest)) }
+pub inline fn Doubles.scale(self) -> Scale {
+  claim result == model.widest_scale(@lowest, @highest)
+
+  max(gap_scale(@lowest), gap_scale(@highest))
+}
 
 pub inline fn Doubles.first_cell(self) -> Cell { cell_of(@lowest, @scale()) }
 
-pub inline fn Doubles.cell_count(self) -> Int { cell_of(@highest, @scale()) - @first_cell() + 1 }
+pub inline fn Doubles.cell_count(self) -> Int {
+  claim result == model.cell_count(@lowest, @highest)
+
+  cell_of(@highest, @scale()) - @first_cell() + 1
+}
 
 // Returns an end whose gap is the only half of its cell that's in the range, if there is one.
 pub inline fn Doubles.lone_half(self) -> Rank? {
+  claim result == model.lone_half(@lowest, @highest)
+
   if gap_scale(@lowest) + 1 == gap_scale(@highest) and @lowest % 2 != 0 { return @lowest }
   if gap_scale(@highest) + 1 == gap_scale(@lowest) and @highest % 2 == 0 { return @highest }
   none
@@ -64,23 +80,81 @@ internal inline fn narrow<S: Source>(
   edit reader: Reader<S>,
 ) -> Rank fails Dry | S.Failure {
   proved require not reader.has_failed
+  claim fails == reader.has_failed
+  claim if succeeds {
+    if is_gap(start, start_scale) {
+      gap_number(result) == start
+        and model.gap_scale(result) == start_scale
+        and reader.bits_used() == (old reader).bits_used()
+    } else {
+      reader.bits_used() > (old reader).bits_used()
+    }
+  }
+
+  claim every stream: List<Bool> {
+    if reader.is_reading(stream) {
+      (old reader).is_reading(stream)
+        and narrowed(stream, (old reader).bits_used(), start, start_scale)
+          == if succeeds { Walked { answer: result, at: reader.bits_used() } } else { none }
+    }
+  }
 
   var cell: Cell = start, scale: Scale = start_scale
   loop {
+    decreases scale
+    invariant not reader.has_failed
+      and reader.bits_used() == (old reader).bits_used() + start_scale - scale
+    invariant scale <= start_scale
+      and if scale == start_scale { cell == start } else { not is_gap(start, start_scale) }
+    invariant every stream: List<Bool> {
+      if reader.is_reading(stream) {
+        (old reader).is_reading(stream)
+          and narrowed(stream, (old reader).bits_used(), start, start_scale)
+            == narrowed(stream, reader.bits_used(), cell, scale)
+      }
+    }
+
     // Whatever these bits are, the cell can't be a gap before the last of them.
-    count = min(fraction_bits + 1 - mirrored(cell).bit_width(), scale)
+    count = min(digits_missing(cell), scale)
     if count == 0 { return rank_at(cell, scale) }
-    cell = cell * (1 << count) + Int(reader.read_bits(count))
+    prove every stream: List<Bool> {
+      narrowed(stream, reader.bits_used(), cell, scale)
+        == narrowed_after(stream, reader.bits_used(), cell, scale, count)
+    } by {
+      bits_are_needed(stream, reader.bits_used(), cell, scale, count)
+    }
+
+    cell = part_of(cell, count, reader.read_bits(count))
     scale -= count
   }
 }
 
+// Returns how many more digits a cell's number needs to have as many as a normal double.
+inline fn digits_missing(cell: Cell) -> Int {
+  claim 0 <= result <= 53 and (result == 0) == is_gap(cell, 1)
+  claim every count in 0..=result { has_room(cell, count) }
+
+  fraction_bits + 1 - mirrored(cell).bit_width()
+}
+
+// Cuts a cell into 2^count parts, and returns one of them.
+inline fn part_of(cell: Cell, count: Int, part: u64) -> Cell {
+  proved require has_room(cell, count), part < 1 << count
+  claim result == cell * (1 << count) + part
+
+  proof parts_fit(cell, count, part)
+  cell * (1 << count) + Int(part)
+}
+
 pub inline fn double_of(rank: Rank) -> F64 {
+  claim model.rank_of(result) == rank and result.bits() != sign_bit
+
   F64.from_bits(if rank < 0 { u64(-rank) | sign_bit } else { u64(rank) })
 }
 
 inline fn rank_of(number: F64) -> Rank {
   require number.is_finite()
+  claim result == model.rank_of(number)
 
   bits = number.bits()
   if bits >= sign_bit { -Int(bits - sign_bit) } else { Int(bits) }
@@ -97,7 +171,9 @@ inline fn gap_scale(rank: Rank) -> Scale { max(mirrored(rank) >> fraction_bits, 
 // Returns the cell that holds a double's gap, which can't be the wider of the two.
 inline fn cell_of(rank: Rank, scale: Scale) -> Cell {
   require gap_scale(rank) <= scale
+  claim result == cell_holding(rank, scale)
 
+  proof halving_is_a_shift(rank, scale)
   offset = gap_scale(rank) << fraction_bits
   gap = if rank < 0 { rank + offset } else { rank - offset }
   gap >> min(scale - gap_scale(rank), 63)
@@ -107,4 +183,40 @@ inline fn cell_of(rank: Rank, scale: Scale) -> Cell {
 inline fn rank_at(cell: Cell, scale: Scale) -> Rank {
   offset = scale << fraction_bits
   if cell < 0 { cell - offset } else { cell + offset }
+}
+
+// Whether a cell's number can take `count` more digits.
+spec fn has_room(cell: Int, count: Int) -> Bool {
+  0 <= count <= 53 and -(1 << (53 - count)) <= cell < 1 << (53 - count)
+}
+
+proof fn parts_fit(cell: Int, count: Int, part: Int) {
+  require has_room(cell, count), 0 <= part < 1 << count
+  claim -(1 << 53) <= cell * (1 << count) and cell * (1 << count) + part < 1 << 53 by {
+    cases count
+  }
+}
+
+proof fn halving_is_a_shift(rank: Int, scale: Int) {
+  require model.gap_scale(rank) <= scale
+  decreases scale
+  claim cell_holding(rank, scale) == gap_number(rank) >> min(scale - model.gap_scale(rank), 63)
+
+  if scale > model.gap_scale(rank) { halving_is_a_shift(rank, scale - 1) }
+}
+
+spec fn narrowed_after(stream: [Bool], at: Int, cell: Int, scale: Int, count: Int) -> Walked? {
+  if at + count > stream.size { return none }
+  narrowed(stream, at + count, followed_by(cell, stream, at, count), scale - count)
+}
+
+proof fn bits_are_needed(stream: [Bool], at: Int, cell: Int, scale: Int, count: Int) {
+  require 1 <= count <= scale, has_room(cell, count)
+  decreases count
+  claim narrowed(stream, at, cell, scale) == narrowed_after(stream, at, cell, scale, count)
+
+  if count > 1 {
+    bits_are_needed(stream, at + 1, followed_by(cell, stream, at, 1), scale - 1, count - 1)
+    follows_in_two(cell, stream, at, 1, count - 1)
+  }
 }

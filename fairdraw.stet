@@ -6,8 +6,9 @@ import big { Nat, limbs_value }
 import ./deals { dealt_by, dealt_by_big }
 import ./doubles { Doubles, double_of, fraction_bits, narrow }
 import ./model {
-  Drawn, DrawnList, State, after_wins, are_partners, choice, event, high_limit, integer,
-  is_gap_above, is_short_of_a_double, narrow_integer, raffle, shuffled, wide_integer,
+  Drawn, DrawnList, State, after_wins, are_partners, choice, event, float_in_range, float_tries,
+  high_limit, integer, is_gap_above, is_short_of_a_double, narrow_integer, raffle, rank_of,
+  shuffled, wide_integer,
 }
 import ./odds { decide }
 import ./orders { is_selection, partners_go_on, swaps_repeat_nothing }
@@ -86,7 +87,10 @@ pub fn Sampler.bits(edit self, count: Int) -> u64 fails Dry | S.Failure {
 // Returns an integer from 0 to `limit - 1`, each exactly as likely as the others.
 pub fn Sampler.below(edit self, limit: Int) -> Int fails Dry | S.Failure {
   require limit >= 1
-  claim if succeeds { 0 <= result < limit }
+  claim if succeeds {
+    0 <= result < limit and @bits_used() >= (old self).bits_used()
+  }
+
   claim every stream: List<Bool> {
     if @has_read(stream, since: old self) {
       integer(stream, (old self).state(), limit) == if succeeds { @drew(result) } else { none }
@@ -103,7 +107,7 @@ pub fn Sampler.below(edit self, limit: Int) -> Int fails Dry | S.Failure {
   prove low_width == model.low_width(limit) and (largest >> low_width) + 1 == high_limit(limit)
   loop {
     decreases @reader.bits_to_go()
-    invariant not @reader.has_failed
+    invariant not @reader.has_failed and @bits_used() >= (old self).bits_used()
     invariant every stream: List<Bool> {
       if @reader.is_reading(stream) {
         (old @reader).is_reading(stream)
@@ -347,7 +351,17 @@ pub fn Sampler.float(edit self) -> F64 fails Dry | S.Failure {
 // double. So every double in that range can come up, in proportion to the distance to the next one,
 // and a zero is never -0. From 0 to 1, it gives the same draws as `float`.
 pub fn Sampler.float_between(edit self, low: F64, high: F64) -> F64 fails Dry | S.Failure {
+  spec lowest = rank_of(low)
+  spec highest = rank_of(high) - 1
+
   require low.is_finite(), high.is_finite(), low < high
+  claim if succeeds { low <= result < high and result.bits() != 1 << 63 }
+  claim every stream: List<Bool> {
+    if @has_read(stream, since: old self) {
+      float_in_range(stream, (old self).state(), lowest, highest)
+        == if succeeds { @drew(rank_of(result)) } else { none }
+    }
+  }
 
   @reader.check_usable()
   var range = Doubles.between(low, high)
@@ -359,6 +373,16 @@ pub fn Sampler.float_between(edit self, low: F64, high: F64) -> F64 fails Dry | 
   }
 
   loop {
+    decreases @reader.bits_to_go()
+    invariant not @reader.has_failed
+    invariant every stream: List<Bool> {
+      if @reader.is_reading(stream) {
+        (old @reader).is_reading(stream)
+          and float_in_range(stream, (old self).state(), lowest, highest)
+            == float_tries(stream, @state(), range.lowest, range.highest)
+      }
+    }
+
     cell = range.first_cell() + @below(range.cell_count())
     rank = narrow(cell, range.scale(), edit @reader)
 

@@ -45,6 +45,7 @@ pub spec fn raw_bits(stream: [Bool], state: State, count: Int) -> Drawn? {
 // An integer below a limit of any length.
 pub spec fn integer(stream: [Bool], state: State, limit: Int) -> Drawn? {
   require limit >= 1
+  claim if result is some(drawn) { drawn.after.at >= state.at }
 
   if limit <= 1 << 39 {
     narrow_integer(stream, state, limit)
@@ -65,6 +66,7 @@ pub spec fn narrow_integer(stream: [Bool], state: State, limit: Int) -> Drawn? {
 pub spec fn wide_integer(stream: [Bool], state: State, limit: Int) -> Drawn? {
   require limit > 1 << 39
   decreases max(stream.size - state.at, 0)
+  claim if result is some(drawn) { drawn.after.at >= state.at }
 
   high = try narrow_integer(stream, state, high_limit(limit))
   low = try raw_bits(stream, high.after, low_width(limit))
@@ -142,6 +144,100 @@ pub spec fn bits_to_add(range: Int, limit: Int, reserve: Int) -> Int {
 
   if bit_size(range) > width + reserve { return 0 }
   min(width + 2 * reserve, 63) + 1 - bit_size(range)
+}
+
+// How many doubles a finite one is above 0. doubles.stet explains ranks, gaps, cells and scales.
+pub spec fn rank_of(number: F64) -> Int {
+  if number.bits() >= 1 << 63 { (1 << 63) - number.bits() } else { number.bits() }
+}
+
+pub spec fn gap_scale(rank: Int) -> Int { max(max(rank, -1 - rank) / (1 << 52), 1) - 1 }
+
+// A double's gap, as a cell of its own scale.
+pub spec fn gap_number(rank: Int) -> Int {
+  claim -(1 << 53) <= result < 1 << 53
+
+  if rank < 0 { rank + gap_scale(rank) * (1 << 52) } else { rank - gap_scale(rank) * (1 << 52) }
+}
+
+// Whether a cell is too narrow to have a double inside it.
+pub spec fn is_gap(cell: Int, scale: Int) -> Bool {
+  scale <= 0 or cell >= 1 << 52 or cell < -(1 << 52)
+}
+
+pub spec fn cell_holding(rank: Int, scale: Int) -> Int {
+  decreases max(scale, 0)
+  claim if scale <= gap_scale(rank) {
+    result == gap_number(rank)
+  } else {
+    not is_gap(result, scale)
+  }
+
+  if scale <= gap_scale(rank) {
+    gap_number(rank)
+  } else {
+    cell_holding(rank, scale - 1).floor_div(2)
+  }
+}
+
+pub spec fn widest_scale(lowest: Int, highest: Int) -> Int {
+  max(gap_scale(lowest), gap_scale(highest))
+}
+
+pub spec fn cell_count(lowest: Int, highest: Int) -> Int {
+  require lowest <= highest
+  claim 1 <= result <= 1 << 54
+
+  scale = widest_scale(lowest, highest)
+  cell_holding(highest, scale) - cell_holding(lowest, scale) + 1
+}
+
+// The rank of one of the doubles from `lowest` to `highest`. An event settles any lone half first.
+pub spec fn float_in_range(stream: [Bool], state: State, lowest: Int, highest: Int) -> Drawn? {
+  require lowest <= highest
+
+  end = lone_half(lowest, highest) else return float_tries(stream, state, lowest, highest)
+  Drawn { answer, after } = try event(stream, state, 1, 2 * cell_count(lowest, highest) - 1)
+  if answer == 0 { return Drawn { answer: end, after } }
+  float_tries(stream, after, lowest + Int(end == lowest), highest - Int(end == highest))
+}
+
+// An end whose gap is half of a cell, if the other half is outside the range.
+pub spec fn lone_half(lowest: Int, highest: Int) -> Int? {
+  half_scale = widest_scale(lowest, highest) - 1
+  if gap_scale(lowest) == half_scale and lowest.floor_mod(2) == 1 { return lowest }
+  if gap_scale(highest) == half_scale and highest.floor_mod(2) == 0 { return highest }
+  none
+}
+
+// Draws a cell and narrows it, until that gives a double of the range. A whole cell always is one.
+pub spec fn float_tries(stream: [Bool], state: State, lowest: Int, highest: Int) -> Drawn? {
+  require lowest <= highest
+  decreases max(stream.size - state.at, 0)
+
+  scale = widest_scale(lowest, highest)
+  Drawn { answer, after } = try integer(stream, state, cell_count(lowest, highest))
+  cell = cell_holding(lowest, scale) + answer
+  Walked { answer: rank, at } = try narrowed(stream, after.at, cell, scale)
+  if is_gap(cell, scale) or lowest <= rank <= highest {
+    return Drawn { answer: rank, after: State { ..after, at } }
+  }
+
+  float_tries(stream, State { ..after, at }, lowest, highest)
+}
+
+// Halves a cell by each of the next bits until it's a gap, and gives the rank of that gap's double.
+pub spec fn narrowed(stream: [Bool], at: Int, cell: Int, scale: Int) -> Walked? {
+  decreases max(scale, 0)
+  claim if result is some(walked) and not is_gap(cell, scale) { at < walked.at <= stream.size }
+
+  if is_gap(cell, scale) {
+    answer = if cell < 0 { cell - scale * (1 << 52) } else { cell + scale * (1 << 52) }
+    return Walked { answer, at }
+  }
+
+  if at >= stream.size { return none }
+  narrowed(stream, at + 1, followed_by(cell, stream, at, 1), scale - 1)
 }
 
 pub spec fn are_weights(weights: [Int]) -> Bool {
