@@ -8,14 +8,16 @@
 import big { bit_size }
 import ./intervals { held_cells_are_a_run, holder_holds, intervals_are_in_order }
 import ./model {
-  Drawn, State, are_partners, are_weights, bits_to_add, choice, end_cell, first_cell, first_depth,
-  from_pool, high_limit, holder, holds, low_width, shuffled, start_of, tries, walk,
+  Drawn, State, Walked, are_partners, are_weights, bits_to_add, cell_count, cell_holding, choice,
+  end_cell, first_cell, first_depth, float_in_range, from_pool, gap_number, gap_scale, high_limit,
+  holder, holds, in_tiniest_units, is_gap, is_gap_above, is_short_of_a_double, lone_half, low_width,
+  narrowed, rank_of, shuffled, start_of, tries, walk, widest_scale,
 }
 import ./orders {
   is_selection, later_swaps_keep_the_start, partners_for, partners_go_on, swaps_lose_nothing,
   swaps_repeat_nothing,
 }
-import ./stream { followed_by, follows_in_two, number_at, size_bounds }
+import ./stream { followed_by, follows_in_two, number_at, number_splits, size_bounds }
 
 // The number of the case that a state is in, looking as far as position `end` of the stream.
 spec fn case_number(stream: [Bool], state: State, end: Int) -> Int {
@@ -197,6 +199,101 @@ pub proof fn choice_saves_each_case_once(
   }
 }
 
+// The value of the double with this rank, as a multiple of the tiniest one.
+spec fn position(rank: Int) -> Int {
+  if rank < 0 { -in_tiniest_units(-rank) } else { in_tiniest_units(rank) }
+}
+
+spec fn gap_above(rank: Int) -> Int { position(rank + 1) - position(rank) }
+
+// A try at a float between two ends picks one of its cells evenly. Each double of the range comes
+// from just one of those, followed by just one string of `depth` bits, and its gap is a cell halved
+// that many times. So a try gives each double in proportion to its gap.
+pub proof fn one_try_for_each_double(
+  stream: [Bool],
+  at: Int,
+  lowest: Int,
+  highest: Int,
+  picked: Int,
+  rank: Int,
+) {
+  spec scale = widest_scale(lowest, highest)
+  spec first = cell_holding(lowest, scale)
+  spec depth = scale - gap_scale(rank)
+  spec its_cell = cell_holding(rank, scale)
+  spec its_bits = gap_number(rank) - its_cell * (1 << max(depth, 0))
+
+  require lowest <= rank <= highest, 0 <= picked < cell_count(lowest, highest), at <= stream.size
+
+  claim depth >= 0 and gap_above(rank) * (1 << depth) == 1 << scale
+  claim 0 <= its_cell - first < cell_count(lowest, highest) and 0 <= its_bits < 1 << depth
+  claim (narrowed(stream, at, first + picked, scale) is some(walked) and walked.answer == rank)
+    == (first + picked == its_cell
+      and at + depth <= stream.size
+      and number_at(stream, at, depth) == its_bits)
+
+  prove depth >= 0
+  gap_is_its_cell(rank)
+  shift_of_sum(gap_scale(rank), depth)
+  cells_are_in_order(lowest, rank, scale)
+  cells_are_in_order(rank, highest, scale)
+  cell_holds_the_gap(rank, scale)
+  narrowing_follows_the_digits(stream, at, first + picked, scale, rank)
+  one_way_to_split(first + picked, number_at(stream, at, depth), its_cell, its_bits, 1 << depth)
+}
+
+// The event that gives a lone half has just the odds of its gap, out of the whole range's width.
+pub proof fn lone_half_has_its_share(lowest: Int, highest: Int, end: Int) {
+  require lowest <= highest, lone_half(lowest, highest) == end
+
+  claim gap_above(end) * (2 * cell_count(lowest, highest) - 1)
+    == position(highest + 1) - position(lowest)
+
+  gap_is_its_cell(lowest)
+  gap_is_its_cell(highest)
+  prove 1 << widest_scale(lowest, highest) == 2 * gap_above(end)
+  prove cell_holding(end, widest_scale(lowest, highest)) == gap_number(end).floor_div(2)
+  prove if end == lowest {
+    gap_number(lowest) == 2 * cell_holding(lowest, gap_scale(highest)) + 1
+  } else {
+    gap_number(highest) == 2 * cell_holding(highest, gap_scale(lowest))
+  }
+}
+
+// Whatever `float` claims to have done with a stream, the draw from 0 to 1 does too. It gives the
+// same double, stops at the same bit and leaves the pool alone, or else it fails as well.
+pub proof fn from_0_to_1_is_a_float(stream: [Bool], state: State, number: F64, end: Int) {
+  spec drawn = float_in_range(stream, state, rank_of(0.0), rank_of(1.0) - 1)
+
+  require 0 <= state.at <= stream.size
+
+  claim if 0.0 <= number < 1.0 and is_gap_above(number.bits(), stream, state.at, end) {
+    drawn == Drawn { answer: rank_of(number), after: State { ..state, at: end } }
+  }
+
+  claim if is_short_of_a_double(stream, state.at) { drawn is none }
+
+  prove rank_of(0.0) == 0 and rank_of(1.0) == 1023 << 52
+  first_try_takes_53_bits(stream, state)
+  if 0.0 <= number < 1.0 and is_gap_above(number.bits(), stream, state.at, end) {
+    digits_are_the_gaps(stream, state.at, number.bits(), end)
+    prove number.bits() < 1023 << 52
+    number_splits(stream, state.at, 53, end - state.at - 53)
+    narrowing_follows_the_digits(
+      stream,
+      state.at + 53,
+      number_at(stream, state.at, 53),
+      1021,
+      number.bits(),
+    )
+  }
+
+  if is_short_of_a_double(stream, state.at) and state.at + 53 <= stream.size {
+    number_splits(stream, state.at, 53, stream.size - state.at - 53)
+    too_few_digits(stream, state.at + 53, number_at(stream, state.at, 53), 1021)
+  }
+}
+
 // A deal's partners are integer draws, so each list of them is equally likely. These two lemmas
 // show that each ordered selection comes from exactly one such list. A shuffle selects every place.
 pub proof fn every_selection_can_be_dealt(selection: [Int], limit: Int) {
@@ -254,7 +351,105 @@ pub proof fn longer_deal_starts_the_same(
   }
 }
 
-// The rest is the induction on a walk's bits, and on the pool's tries.
+// The rest is the induction on a float's halvings, on a walk's bits, and on the pool's tries.
+
+proof fn gap_is_its_cell(rank: Int) {
+  claim position(rank) == gap_number(rank) * (1 << gap_scale(rank))
+  claim gap_above(rank) == 1 << gap_scale(rank)
+
+  magnitude = max(rank, -1 - rank)
+  scale = gap_scale(rank)
+  prove gap_scale(magnitude) == scale
+  prove in_tiniest_units(magnitude) == gap_number(magnitude) * (1 << scale)
+  prove in_tiniest_units(magnitude + 1) == (gap_number(magnitude) + 1) * (1 << scale) by {
+    cases (magnitude + 1) % (1 << 52) == 0
+  }
+}
+
+proof fn cells_are_in_order(lower: Int, higher: Int, scale: Int) {
+  require lower <= higher, widest_scale(lower, higher) <= scale
+  decreases scale
+  claim cell_holding(lower, scale) <= cell_holding(higher, scale)
+
+  if scale > widest_scale(lower, higher) { cells_are_in_order(lower, higher, scale - 1) }
+}
+
+proof fn cell_holds_the_gap(rank: Int, scale: Int) {
+  spec parts = 1 << max(scale - gap_scale(rank), 0)
+
+  decreases max(scale, 0)
+
+  claim 0 <= gap_number(rank) - cell_holding(rank, scale) * parts < parts
+
+  if scale > gap_scale(rank) {
+    cell_holds_the_gap(rank, scale - 1)
+    prove parts == 2 * (1 << (scale - 1 - gap_scale(rank)))
+    prove 0 <= cell_holding(rank, scale - 1) - 2 * cell_holding(rank, scale) <= 1
+  }
+}
+
+proof fn one_way_to_split(high: Int, low: Int, other_high: Int, other_low: Int, base: Int) {
+  require 0 <= low < base, 0 <= other_low < base
+  claim (high * base + low == other_high * base + other_low)
+    == (high == other_high and low == other_low)
+}
+
+proof fn narrowing_follows_the_digits(stream: [Bool], at: Int, cell: Int, scale: Int, rank: Int) {
+  spec depth = scale - gap_scale(rank)
+
+  require -(1 << 53) <= cell < 1 << 53, scale >= 0, at <= stream.size
+  decreases scale
+
+  claim if depth >= 0
+      and at + depth <= stream.size
+      and followed_by(cell, stream, at, depth) == gap_number(rank) {
+    narrowed(stream, at, cell, scale) == Walked { answer: rank, at: at + depth }
+  } else {
+    not (narrowed(stream, at, cell, scale) is some(walked) and walked.answer == rank)
+  }
+
+  if depth > 0 { follows_in_two(cell, stream, at, 1, depth - 1) }
+  if not is_gap(cell, scale) and at < stream.size {
+    narrowing_follows_the_digits(stream, at + 1, followed_by(cell, stream, at, 1), scale - 1, rank)
+  }
+}
+
+proof fn first_try_takes_53_bits(stream: [Bool], state: State) {
+  spec highest = (1023 << 52) - 1
+
+  claim lone_half(0, highest) is none and widest_scale(0, highest) == 1021
+  claim cell_holding(0, 1021) == 0 and cell_count(0, highest) == 1 << 53
+  claim model.integer(stream, state, 1 << 53) == model.raw_bits(stream, state, 53)
+
+  cell_holds_the_gap(0, 1021)
+  prove low_width(1 << 53) == 14 and high_limit(1 << 53) == 1 << 39
+  prove bit_size((1 << 39) - 1) == 39
+  number_splits(stream, state.at, 39, 14)
+}
+
+proof fn digits_are_the_gaps(stream: [Bool], start: Int, bits: Int, end: Int) {
+  require bits >= 0, is_gap_above(bits, stream, start, end)
+  claim end - start == 1074 - gap_scale(bits)
+    and number_at(stream, start, end - start) == gap_number(bits)
+
+  gap_is_its_cell(bits)
+  prove 1 << gap_scale(bits) == 1 << (start + 1074 - end)
+  prove gap_scale(bits) == start + 1074 - end
+}
+
+proof fn too_few_digits(stream: [Bool], at: Int, cell: Int, scale: Int) {
+  spec unread = stream.size - at
+
+  require 0 <= unread < scale, cell >= 0, followed_by(cell, stream, at, unread) < 1 << 52
+  decreases scale
+
+  claim narrowed(stream, at, cell, scale) is none
+
+  if unread > 0 {
+    follows_in_two(cell, stream, at, 1, unread - 1)
+    too_few_digits(stream, at + 1, followed_by(cell, stream, at, 1), scale - 1)
+  }
+}
 
 proof fn walk_follows_its_cell(
   stream: [Bool],
