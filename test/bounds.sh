@@ -60,6 +60,14 @@ fn draw_each<S: Source>(take source: S, count: Int, limit: Int, shares: [Int], b
   if sampler.below_big(big_limit).compare(big_limit) >= 0 { never }
 }
 
+fn draw_between<S: Source>(take source: S, low: F64, high: F64) {
+  if not (low.is_finite() and high.is_finite() and low < high) { return }
+
+  var sampler = Sampler.new(source)
+  drawn = sampler.float_between(low, high)
+  if not (low <= drawn < high) { never }
+}
+
 fn deal_each<S: Source>(take source: S, count: Int, limit: Int, big_limit: Nat) {
   require 0 <= count <= limit
 
@@ -112,6 +120,9 @@ fn draw_with_any_arguments<S: Source + Copy>(source: S) {
   shares = Env.args().map(arg => arg.to_int() else 0)
   big_shares = shares.map(share => Nat.from_u64(u64.wrap(share)).shl(Random.below(1000)))
   draw_each(source, Random.below(65), 1 + Random.below(Int.max_value()), shares, big_shares)
+
+  ends = Random.bytes(16)
+  draw_between(source, F64.from_bits(ends.load_be64(0)), F64.from_bits(ends.load_be64(8)))
 
   limit = Random.below(Int.max_value())
   deal_each(source, Random.below(limit + 1), limit, Nat.from_bytes(Random.bytes(20)))

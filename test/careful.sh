@@ -75,6 +75,11 @@ write 'ByteSource.new([0x80])' 'names = ["ann", "bob", "cy", "di"]
   Console.print(names[sampler.bits(2)])'
 prints cy
 
+write 'ByteSource.new(Random.bytes(400))' 'delay = sampler.float_between(0.5, 2.0)
+  Console.print("{delay.to_int(0, 2) is not none}")
+  if delay < 0.5 or delay >= 2.0 { never }'
+prints true
+
 write 'ByteSource.new(List.filled(64, u8(0)))' 'limit = Nat.from_u64(10).pow(30)
   rest = limit.checked_sub(sampler.below_big(limit)) else never
   Console.print("{rest}")' 'import big { Nat }'
