@@ -142,7 +142,6 @@ inline fn part_of(cell: Cell, count: Int, part: u64) -> Cell {
   proved require has_room(cell, count), part < 1 << count
   claim result == cell * (1 << count) + part
 
-  proof parts_fit(cell, count, part)
   cell * (1 << count) + Int(part)
 }
 
@@ -188,13 +187,6 @@ inline fn rank_at(cell: Cell, scale: Scale) -> Rank {
 // Whether a cell's number can take `count` more digits.
 spec fn has_room(cell: Int, count: Int) -> Bool {
   0 <= count <= 53 and -(1 << (53 - count)) <= cell < 1 << (53 - count)
-}
-
-proof fn parts_fit(cell: Int, count: Int, part: Int) {
-  require has_room(cell, count), 0 <= part < 1 << count
-  claim -(1 << 53) <= cell * (1 << count) and cell * (1 << count) + part < 1 << 53 by {
-    cases count
-  }
 }
 
 proof fn halving_is_a_shift(rank: Int, scale: Int) {

@@ -107,7 +107,6 @@ pub fn Sampler.below(edit self, limit: Int) -> Int fails Dry | S.Failure {
   prove low_width == model.low_width(limit) and (largest >> low_width) + 1 == high_limit(limit)
   loop {
     decreases @reader.bits_to_go()
-    invariant not @reader.has_failed and @bits_used() >= (old self).bits_used()
     invariant every stream: List<Bool> {
       if @reader.is_reading(stream) {
         (old @reader).is_reading(stream)

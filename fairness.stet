@@ -232,9 +232,7 @@ pub proof fn one_try_for_each_double(
       and at + depth <= stream.size
       and number_at(stream, at, depth) == its_bits)
 
-  prove depth >= 0
   gap_is_its_cell(rank)
-  shift_of_sum(gap_scale(rank), depth)
   cells_are_in_order(lowest, rank, scale)
   cells_are_in_order(rank, highest, scale)
   cell_holds_the_gap(rank, scale)
@@ -252,7 +250,6 @@ pub proof fn lone_half_has_its_share(lowest: Int, highest: Int, end: Int) {
   gap_is_its_cell(lowest)
   gap_is_its_cell(highest)
   prove 1 << widest_scale(lowest, highest) == 2 * gap_above(end)
-  prove cell_holding(end, widest_scale(lowest, highest)) == gap_number(end).floor_div(2)
   prove if end == lowest {
     gap_number(lowest) == 2 * cell_holding(lowest, gap_scale(highest)) + 1
   } else {
@@ -277,7 +274,6 @@ pub proof fn from_0_to_1_is_a_float(stream: [Bool], state: State, number: F64, e
   first_try_takes_53_bits(stream, state)
   if 0.0 <= number < 1.0 and is_gap_above(number.bits(), stream, state.at, end) {
     digits_are_the_gaps(stream, state.at, number.bits(), end)
-    prove number.bits() < 1023 << 52
     number_splits(stream, state.at, 53, end - state.at - 53)
     narrowing_follows_the_digits(
       stream,
@@ -359,11 +355,8 @@ proof fn gap_is_its_cell(rank: Int) {
 
   magnitude = max(rank, -1 - rank)
   scale = gap_scale(rank)
-  prove gap_scale(magnitude) == scale
   prove in_tiniest_units(magnitude) == gap_number(magnitude) * (1 << scale)
-  prove in_tiniest_units(magnitude + 1) == (gap_number(magnitude) + 1) * (1 << scale) by {
-    cases (magnitude + 1) % (1 << 52) == 0
-  }
+  prove in_tiniest_units(magnitude + 1) == (gap_number(magnitude) + 1) * (1 << scale)
 }
 
 proof fn cells_are_in_order(lower: Int, higher: Int, scale: Int) {
@@ -383,7 +376,6 @@ proof fn cell_holds_the_gap(rank: Int, scale: Int) {
 
   if scale > gap_scale(rank) {
     cell_holds_the_gap(rank, scale - 1)
-    prove parts == 2 * (1 << (scale - 1 - gap_scale(rank)))
     prove 0 <= cell_holding(rank, scale - 1) - 2 * cell_holding(rank, scale) <= 1
   }
 }
@@ -421,7 +413,6 @@ proof fn first_try_takes_53_bits(stream: [Bool], state: State) {
   claim cell_holding(0, 1021) == 0 and cell_count(0, highest) == 1 << 53
   claim model.integer(stream, state, 1 << 53) == model.raw_bits(stream, state, 53)
 
-  cell_holds_the_gap(0, 1021)
   prove low_width(1 << 53) == 14 and high_limit(1 << 53) == 1 << 39
   prove bit_size((1 << 39) - 1) == 39
   number_splits(stream, state.at, 39, 14)
@@ -433,7 +424,6 @@ proof fn digits_are_the_gaps(stream: [Bool], start: Int, bits: Int, end: Int) {
     and number_at(stream, start, end - start) == gap_number(bits)
 
   gap_is_its_cell(bits)
-  prove 1 << gap_scale(bits) == 1 << (start + 1074 - end)
   prove gap_scale(bits) == start + 1074 - end
 }
 
