@@ -13,7 +13,8 @@ fn main() {
   rains = sampler.chance(2, 7)
   prize = sampler.choose(Weights.new([70, 29, 0, 1]))  // This is never 2.
   ticket = sampler.below_big(Nat.from_u64(10).pow(100))
-  Console.print("{die} {rains} {prize} {ticket} {sampler.float()}")
+  degrees = sampler.float_between(-10.0, 35.0)
+  Console.print("{die} {rains} {prize} {ticket} {sampler.float()} {degrees}")
 
   var names = ["ann", "bob", "cy", "di"], tickets = Urn.new([5, 0, 3, 2])
   sampler.shuffle(edit names)
@@ -29,6 +30,7 @@ fn main() {
 | `chance(a, b)`, `chance_big(a, b)` | True with the probability a/b |
 | `choose(weights)` | An index, in proportion to its weight. Make the table once, with `Weights.new` or `Weights.from_big` |
 | `float()` | A uniform real in [0, 1), rounded down to a double. Any such double can come up, down to 2^-1074 and 0 |
+| `float_between(low, high)` | A uniform real from `low` up to but not including `high`, rounded down to a double. Any such double can come up, and a zero is never -0. From 0 to 1, it gives the same draws as `float()` |
 | `shuffle(edit items)` | The same items, in place, with every order equally likely |
 | `deal(count, limit)`, `deal_big(count, limit)` | That many different integers from 0 to `limit - 1`, with every ordered selection equally likely |
 | `draw(urn)` | An index, in proportion to its weight in an urn, which is left as it is |
@@ -36,7 +38,7 @@ fn main() {
 | `bits(count)` | The next 0 to 64 bits, as they are |
 | `bits_used()` | How many bits the draws have taken |
 
-The `big` forms take `big.Nat`s of any length. A limit below 1, odds that aren't from 0 to 1, or a count that's below 0 or above a deal's limit, is a caller's mistake and panics. A deal of 0 may have a limit of 0. Weights that are negative or all zero fail with `BadWeights`. Making a table takes time in proportion to the number of weights times the length of their sum. The time that a draw takes depends on its answer, so it doesn't hide a secret from someone who can time it.
+The `big` forms take `big.Nat`s of any length. A limit below 1, odds that aren't from 0 to 1, or a count that's below 0 or above a deal's limit, is a caller's mistake and panics. So is a float's end that isn't finite, or a low end that isn't less than the high one, where -0 counts as 0. A deal of 0 may have a limit of 0. Weights that are negative or all zero fail with `BadWeights`. Making a table takes time in proportion to the number of weights times the length of their sum. The time that a draw takes depends on its answer, so it doesn't hide a secret from someone who can time it.
 
 ## Shuffles and deals
 An auditor can replay either from integer draws. A shuffle of n items has a count and a limit of n, and a deal starts from the list of 0 to `limit - 1`.
@@ -78,6 +80,7 @@ A draw gives an answer only once the bits have settled it. If the source ends be
 Under `must only panic explicitly`, a program has to prove its own indexes, sums and divisions. It can rely on these, with any source and no check of its own on the answer:
 - `below(limit)` is at least 0 and less than `limit`, and `below_big(limit)` is less than `limit`.
 - `bits(n)` is less than 2^n.
+- `float_between(low, high)` is at least `low` and less than `high`.
 - `choose` gives an index of the list that the table was made from, and the weight there isn't zero.
 - `shuffle` keeps the list's size.
 - `deal`, `deal_big` and `draw_winners` give exactly `count` answers, and each integer that's dealt is at least 0 and less than `limit`.
@@ -96,6 +99,8 @@ A long run uses a little more than its outcomes' information. How much more depe
 |-|-:|-:|
 | `below`, with limits from 3 to 10^18 | 21 to 35 | 88 |
 | `chance(1, 3)` or `chance(1, 1000)` | 98 | 192 |
+| `float_between(-10.0, 35.0)` | 26 | 48 |
+| `float_between`, for two doubles with gaps of 2^-53 and 2^-52 | 98 | 191 |
 | `choose` from 1, 2, 3 and 4 | 123 | 229 |
 | `choose` from 1,000 equal weights | 271 | 419 |
 | `choose` from a million equal weights | 5,561 | 6,020 |
@@ -113,6 +118,7 @@ These times include a seeded generator, on a 2.1 GHz Xeon. `stet build bench/mai
 | `choose` from 1, 2, 3 and 4 | 13 | 1.846 |
 | `choose` from a million weights | 100 | 13.41 |
 | `float()` | 6 | 54 |
+| `float_between(-10.0, 35.0)` | 45 | 54.714 |
 | `shuffle` of 52 items | 510 | 225.581 |
 | `deal(5, 52)` | 125 | 28.216 |
 | `draw` from an urn of 1, 2, 3 and 4 | 160 | 1.846 |
@@ -122,6 +128,8 @@ These times include a seeded generator, on a 2.1 GHz Xeon. `stet build bench/mai
 These hold at every size and every stage of a run, for a source that gives any chunks at all and may end or fail at any point (proved.stet).
 
 **A draw depends on the bits alone.** model.stet says what each draw gives, as arithmetic on one list of bits. The sampler gives just that answer, takes just those bits and saves just that leftover, however the source cuts them up. It fails just when the source ends or fails before the bits settle the draw, or an urn has too few weights above zero. After a failure of the source every draw fails with `Dry`, and the source isn't asked again.
+
+**A float between 0 and 1 is the one that `float()` gives.** It takes the same bits, leaves the same for later draws, and fails on the same streams.
 
 **Shuffles and deals follow their recipe,** so a deal is the start of the shuffled list, and a longer one starts the same. A shuffle loses no item, and nothing that's dealt is repeated or out of range. Each order or ordered selection comes from exactly one list of integer draws.
 
@@ -136,24 +144,25 @@ These hold at every size and every stage of a run, for a source that gives any c
 - Of the 2^n strings of n digits that a choice or an event could follow, an outcome gets no more than its exact share, and falls short by fewer than two strings. What it saves is one-to-one too, and always fits in the pool.
 - The tries at a limit above 2^39 cover every answer, and overshoot less than once in 2^38.
 - A float is the stream's bits as a real number, rounded down to a double. It takes just the bits that settle that, so its probability is the gap to the next double.
+- A try at a float between two ends gives each double of the range in proportion to its gap. Where an event decides one end first, its odds are exactly that end's share of the range.
 
-**Nothing impossible comes up.** An integer is at least 0 and below its limit, `bits(n)` is below 2^n, and a float is in [0, 1). A choice is the index of a weight that isn't zero. Odds of 0 never come true, odds of 1 never come false, and odds above 1 never get an answer. Weights are refused exactly when one is negative or all are zero.
+**Nothing impossible comes up.** An integer is at least 0 and below its limit, `bits(n)` is below 2^n, and `float()` is in [0, 1). A float between two ends is in its range, since each try is checked and one that's outside is dropped, and it's never -0. A choice is the index of a weight that isn't zero. Odds of 0 never come true, odds of 1 never come false, and odds above 1 never get an answer. Weights are refused exactly when one is negative or all are zero.
 
 **No index or sum in the package can go out of range,** so unlucky bits can't cause a panic, short of using 2^63 of them in all or 2^56 in one draw. Those two counts, and a caller's arguments, are checked at run time.
 
 **A draw can't go on forever without reading.** A source that isn't fair can still keep it reading, as a stream of only 1 bits does to `below(3)`.
 
 ### Where the proofs stop
-- They count cases. The last step, from those counts to the probabilities of a whole run, is an argument on paper: each draw leaves the uniform value that the next one needs, a power of two takes its bits as they are, a wide integer is the first try that's below its limit, and the probability of a shuffle, a deal or a raffle is the product of its draws'.
+- They count cases. The last step, from those counts to the probabilities of a whole run, is an argument on paper: each draw leaves the uniform value that the next one needs, a power of two takes its bits as they are, a wide integer or a float between two ends is the first try that's in range, and the probability of a shuffle, a deal or a raffle is the product of its draws'.
 - They start from a record of the chunks that the source handed over, which `Reader.fetch` keeps. That it records each chunk, and gives up only when the source does, is only tested. So are the bits that a seeded generator hands over.
 - They assume the claims of Stet's `big` package and standard library, and that memory doesn't run out. That includes the room in a deal's `Map`, which is enough for a count of 2^32 - 1. Nothing can show that your source is fair.
 
 ## What's tested
-- **Exact probabilities, from end to end.** Small draws, alone and in sequence, are run on every string of bits to a depth of 26 to 60, and no outcome may exceed its share. Pools with reserves of 3 to 13 bits are run on every saved value too, and what they keep has to be uniform (pool.tests). Large numbers and long runs are compared with a plain version (tests/plain.tests). Floats are compared with their digits at every exponent. Small shuffles, deals and raffles are run on every string too. Larger ones are compared with the recipe above, or with a table that's remade for each draw.
+- **Exact probabilities, from end to end.** Small draws, alone and in sequence, are run on every string of bits to a depth of 26 to 60, and no outcome may exceed its share. Pools with reserves of 3 to 13 bits are run on every saved value too, and what they keep has to be uniform (pool.tests). Large numbers and long runs are compared with a plain version (tests/plain.tests). Floats are compared with their digits at every exponent. Narrow ranges of floats are run on every string of 16 bits, and wide ones are compared with the plain version and counted in bands. Small shuffles, deals and raffles are run on every string too. Larger ones are compared with the recipe above, or with a table that's remade for each draw.
 - **The same bits give the same draws,** however the source cuts them up. One seed's draws are pinned.
 - **A dry source is an error,** at exactly the draw where the plain version runs out. Every kind of draw still fails when the source works again.
 - **A caller's mistakes panic** (tests/mistakes.tests).
 - **The number of bits used,** which no proof limits. tests/thrift.tests tries lone draws, and long runs from one seed with tables of up to a million weights.
-- **Size.** test/large.stet tries limits and odds of 100 million bits, a million weights, ten million dice, eight million floats, a shuffle of three million, a deal of a million and a million winners.
+- **Size.** test/large.stet tries limits and odds of 100 million bits, a million weights, ten million dice, eight million floats from 0 to 1 and from the widest range, a shuffle of three million, a deal of a million and a million winners.
 - **Time,** which no proof limits. test/large.stet checks that a new sampler's choice doesn't visit every weight, that an urn's draws and changes don't either, and that 100,000 winners from a new urn of a million take under a second.
 - **Importing.** test/importer.sh runs the example above in a new program, which doesn't have to prove any of this again. test/bounds.sh has a careful program prove each bound, for any arguments and bits, from a `ByteSource`, a generator and a source of its own. test/careful.sh releases and runs some everyday ones, and checks that an index that can be out of range is refused.
