@@ -127,9 +127,11 @@ These times include a seeded generator, on a 2.1 GHz Xeon. `stet build bench/mai
 ## What's proved
 These hold at every size and every stage of a run, for a source that gives any chunks at all and may end or fail at any point (proved.stet).
 
-**A draw depends on the bits alone.** model.stet says what each draw gives, as arithmetic on one list of bits. The sampler gives just that answer, takes just those bits and saves just that leftover, however the source cuts them up. It fails just when the source ends or fails before the bits settle the draw, or an urn has too few weights above zero. After a failure of the source every draw fails with `Dry`, and the source isn't asked again.
+**A draw depends on the bits alone.** model.stet says what each draw gives, as arithmetic on one list of bits. The sampler gives just that answer, takes just those bits and saves just that leftover, however the source cuts them up.
 
-**A float between 0 and 1 is the one that `float()` gives.** It takes the same bits, leaves the same for later draws, and fails on the same streams.
+**A draw fails just when it can't get the bits that it asks for,** or an urn has too few weights above zero. Most draws read ahead to keep a reserve, so one can fail even though the bits that were left could have settled it. One byte gives eight `below(2)`, but only two `chance(1, 2)`. Once a draw has failed for lack of bits, every later one fails with `Dry`.
+
+**`float_between(0.0, 1.0)` gives the same answer as `float()`.** It takes the same bits, leaves the same for later draws, and fails on the same streams.
 
 **Shuffles and deals follow their recipe,** so a deal is the start of the shuffled list, and a longer one starts the same. A shuffle loses no item, and nothing that's dealt is repeated or out of range. Each order or ordered selection comes from exactly one list of integer draws.
 
@@ -139,26 +141,31 @@ These hold at every size and every stage of a run, for a source that gives any c
 
 **A `ByteSource` hands over each of its bytes once,** in order, and ends only when none is left.
 
-**Each step of a draw is exact** (fairness.stet), given fair bits and a saved value that's uniform.
-- An integer from the pool is one-to-one: each answer, with each leftover, comes from exactly one saved value and string of bits. So the answers are equally likely, and the leftover is still uniform. Each try settles more than half of its cases.
-- Of the 2^n strings of n digits that a choice or an event could follow, an outcome gets no more than its exact share, and falls short by fewer than two strings. What it saves is one-to-one too, and always fits in the pool.
-- The tries at a limit above 2^39 cover every answer, and overshoot less than once in 2^38.
-- A float is the stream's bits as a real number, rounded down to a double. It takes just the bits that settle that, so its probability is the gap to the next double.
-- A try at a float between two ends gives each double of the range in proportion to its gap. Where an event decides one end first, its odds are exactly that end's share of the range.
+**Each step of a draw is exact** (fairness.stet), if the bits are fair and the leftover from earlier draws is uniform. Some draws make a try, and try again if it gives no answer.
+- For a limit up to 2^39, each answer and new leftover comes from exactly one old leftover and string of bits. So the answers are equally likely, and the new leftover is uniform. A try gives an answer more than half of the time.
+- For a larger limit, a try can give any answer, and overshoots the limit less than once in 2^38.
+- Of the 2^n strings of n digits that a choice or an event could follow, an outcome gets no more than its exact share, and falls short by fewer than two strings. Its leftover is uniform too.
+- `float()` is the source's bits as a real number, rounded down to a double. It takes just the bits that settle that, so a double's probability is the gap up to the next one.
+- A try at `float_between` gives each double of the range in proportion to its gap.
 
-**Nothing impossible comes up.** An integer is at least 0 and below its limit, `bits(n)` is below 2^n, and `float()` is in [0, 1). A float between two ends is in its range, since each try is checked and one that's outside is dropped, and it's never -0. A choice is the index of a weight that isn't zero. Odds of 0 never come true, odds of 1 never come false, and odds above 1 never get an answer. Weights are refused exactly when one is negative or all are zero.
+**Nothing impossible comes up.** An integer is at least 0 and below its limit, `bits(n)` is below 2^n, and `float()` is in [0, 1). `float_between` is in its range, since each try is checked and one that's outside is dropped, and it's never -0. A choice is the index of a weight that isn't zero. Odds of 0 never come true, odds of 1 never come false, and odds above 1 never get an answer. A table is refused exactly when a weight is negative or all are zero, and an urn only for a negative one.
 
 **No index or sum in the package can go out of range,** so unlucky bits can't cause a panic, short of using 2^63 of them in all or 2^56 in one draw. Those two counts, and a caller's arguments, are checked at run time.
 
-**A draw can't go on forever without reading.** A source that isn't fair can still keep it reading, as a stream of only 1 bits does to `below(3)`.
+**A draw can't go on forever without reading.** A source that isn't fair can still keep it reading, as a stream of only 1 bits does to `below(3)`, and one of only 0 bits does to `float_between(0.1, 1.0)`.
 
 ### Where the proofs stop
-- They count cases. The last step, from those counts to the probabilities of a whole run, is an argument on paper: each draw leaves the uniform value that the next one needs, a power of two takes its bits as they are, a wide integer or a float between two ends is the first try that's in range, and the probability of a shuffle, a deal or a raffle is the product of its draws'.
-- They start from a record of the chunks that the source handed over, which `Reader.fetch` keeps. That it records each chunk, and gives up only when the source does, is only tested. So are the bits that a seeded generator hands over.
+- They show that each step is exact. That the steps add up to exact probabilities for a whole draw or run is argued on paper, and tested:
+  - Each draw leaves the uniform leftover that the next one needs.
+  - A limit that's a power of two takes its bits as they are.
+  - An integer with a limit above 2^39, or a `float_between`, is the first try that's in range.
+  - For some ranges, `float_between` first decides by an event whether to give the lowest or highest double. The formula for that double's share is proved, but not that the event uses it.
+  - The probability of a shuffle, a deal or a raffle is the product of its draws'.
+- They start from the package's own record of what the source handed over (`Reader.fetch`). It's only tested that this has every chunk, that the sampler stops asking just when the source first ends or fails, and that the source's own failure is passed on. A seeded generator's bits are only tested too.
 - They assume the claims of Stet's `big` package and standard library, and that memory doesn't run out. That includes the room in a deal's `Map`, which is enough for a count of 2^32 - 1. Nothing can show that your source is fair.
 
 ## What's tested
-- **Exact probabilities, from end to end.** Small draws, alone and in sequence, are run on every string of bits to a depth of 26 to 60, and no outcome may exceed its share. Pools with reserves of 3 to 13 bits are run on every saved value too, and what they keep has to be uniform (pool.tests). Large numbers and long runs are compared with a plain version (tests/plain.tests). Floats are compared with their digits at every exponent. Narrow ranges of floats are run on every string of 16 bits, and wide ones are compared with the plain version and counted in bands. Small shuffles, deals and raffles are run on every string too. Larger ones are compared with the recipe above, or with a table that's remade for each draw.
+- **Exact probabilities, from end to end.** Small draws, alone and in sequence, are run on every string of bits to a depth of 26 to 60, and no outcome may exceed its share. Draws with reserves of 3 to 13 bits are run on every leftover too, and the new leftover has to be uniform (pool.tests). Large numbers and long runs are compared with a plain version (tests/plain.tests). Floats are compared with their digits at every exponent. Narrow ranges of floats are run on every string of 16 bits, and wide ones are compared with the plain version and counted in bands. Small shuffles, deals and raffles are run on every string too. Larger ones are compared with the recipe above, or with a table that's remade for each draw.
 - **The same bits give the same draws,** however the source cuts them up. One seed's draws are pinned.
 - **A dry source is an error,** at exactly the draw where the plain version runs out. Every kind of draw still fails when the source works again.
 - **A caller's mistakes panic** (tests/mistakes.tests).
