@@ -29,6 +29,18 @@ prints() {
   [ "$printed" = "$1" ] || { echo "expected $1, but it printed $printed"; exit 1; }
 }
 
+# The program has to be refused, and because of the guard $1.
+is_refused_for() {
+  for command in prove release; do
+    if stet "$command" > report 2>&1; then
+      echo "stet $command accepted an index that can be out of range"
+      exit 1
+    fi
+
+    grep -F "Can't prove \`$1\`" report || { cat report; exit 1; }
+  done
+}
+
 names='names = ["ann", "bob", "cy"]'
 
 write 'ByteSource.new([0x40])' "$names
@@ -97,11 +109,30 @@ prints '5 ann,bob,cy,di,ed'
 # since a release may work out the draw from one that is, and rightly accept it if it's in range.
 write 'ByteSource.new(Random.bytes(1))' "$names
   Console.print(names[sampler.below(4)])"
-for command in prove release; do
-  if stet "$command" > report 2>&1; then
-    echo "stet $command accepted an index that can be out of range"
-    exit 1
-  fi
+is_refused_for 'sampler.below(4) < 3'
 
-  grep -F "Can't prove \`sampler.below(4) < 3\`" report || { cat report; exit 1; }
-done
+# Asking who's left in an urn costs no bounds, of its own draws or of any others.
+bytes='ByteSource.new([0x9a, 0xbc, 0xde, 0xf0, 0x12, 0x34, 0x56, 0x78])'
+ask_and_draw='urn = Urn.new([5, 0, 3])
+  if urn.count_above_zero() != 0 { Console.print(names[sampler.draw(urn)]) }'
+
+write "$bytes" "$names
+  $ask_and_draw"
+prints ann
+
+write "$bytes" "$names"'
+  var urn = Urn.new([5, 0, 3])
+  winners = sampler.draw_winners(edit urn, 1)
+  Console.print("{winners[0]} {urn.count_above_zero()} {names[sampler.below(3)]}")'
+prints '0 1 bob'
+
+write "$bytes" 'names = ["ann", "bob", "cy", "di"]
+  var urn = Urn.new([5, 0, 3, 2]), picked = List<Str>()
+  count = min(5, urn.count_above_zero())
+  for winner in sampler.draw_winners(edit urn, count) { picked.push(names[winner]) }
+  Console.print("{picked.join(",")} {urn.count_above_zero()}")'
+prints 'cy,ann,di 0'
+
+write "$bytes" 'names = ["ann", "bob"]'"
+  $ask_and_draw"
+is_refused_for 'sampler.draw(urn) < 2'

@@ -11,3 +11,11 @@ new_program() {
   stet add "$1" me/fairdraw
   rm -f src/main.tests
 }
+
+# The same, for a library whose file is games.stet.
+new_library() {
+  mkdir "$scratch/games"
+  cd "$scratch/games"
+  stet new . package empty
+  stet add "$1" me/fairdraw
+}
