@@ -1,22 +1,25 @@
 #!/bin/sh
-# A careful program can rely on each draw's bounds, for any arguments, bits and kind of source.
+# A careful program or library can rely on each draw's bounds, for any arguments, bits and kind of
+# source, and whatever else it asks of the package.
 #
 # The package's own proofs can't show that. They may assume that the code which a claim calls will
-# return, and the proof of an importer's guard may not. One claim that calls a closure is enough to
-# cost a program all of its bounds, even those of other draws, so this program makes every call.
+# return, and the proof of an importer's guard may not. One such call is enough to cost a program
+# all of its bounds, even those of other draws, and it may only do so if the program runs that code
+# too. So this one makes every public call, including those that draw nothing.
 set -eu
 
 . test/new_program.sh
-new_program "$package"
 
-cat > src/main.stet <<'END'
+cat > "$scratch/calls" <<'END'
 must only panic explicitly
 
 import big { Nat }
-import me/fairdraw { ByteSource, Chunk, Sampler, Source, Urn, Weights }
+import me/fairdraw {
+  BadWeights, ByteSource, Chunk, Dry, Sampler, Source, TooFewEntries, Urn, Weights,
+}
 import random
 
-data Unplugged {}
+pub data Unplugged {}
 
 // It may wait, end, fail or hand over anything at all.
 type Device {}
@@ -68,10 +71,10 @@ fn draw_between<S: Source>(take source: S, low: F64, high: F64) {
   if not (low <= drawn < high) { never }
 }
 
-fn deal_each<S: Source>(take source: S, count: Int, limit: Int, big_limit: Nat) {
+fn deal_each<S: Source>(take source: S, count: Int, limit: Int, big_limit: Nat, words: [Text]) {
   require 0 <= count <= limit
 
-  var sampler = Sampler.new(source), names = Env.args()
+  var sampler = Sampler.new(source), names = copy words
   size = names.size
   sampler.shuffle(edit names)
   if names.size != size { never }
@@ -94,6 +97,7 @@ fn raffle<S: Source>(edit sampler: Sampler<S>, edit urn: Urn, count: Int, prizes
   require count >= 0, urn.size() == prizes.size
 
   _ = prizes[sampler.draw(urn)]
+  if urn.count_above_zero() > 0 { _ = prizes[sampler.draw(urn)] }
   winners = sampler.draw_winners(edit urn, count) catch _ {
     if urn.size() != prizes.size { never }
     return
@@ -116,8 +120,8 @@ fn raffle_each<S: Source>(take source: S, count: Int, shares: [Int], big_shares:
   if sampler.draw(big_urn) >= big_shares.size + 2 { never }
 }
 
-fn draw_with_any_arguments<S: Source + Copy>(source: S) {
-  shares = Env.args().map(arg => arg.to_int() else 0)
+fn draw_with_any_arguments<S: Source + Copy>(source: S, words: [Text]) {
+  shares = words.map(word => word.to_int() else 0)
   big_shares = shares.map(share => Nat.from_u64(u64.wrap(share)).shl(Random.below(1000)))
   draw_each(source, Random.below(65), 1 + Random.below(Int.max_value()), shares, big_shares)
 
@@ -125,21 +129,70 @@ fn draw_with_any_arguments<S: Source + Copy>(source: S) {
   draw_between(source, F64.from_bits(ends.load_be64(0)), F64.from_bits(ends.load_be64(8)))
 
   limit = Random.below(Int.max_value())
-  deal_each(source, Random.below(limit + 1), limit, Nat.from_bytes(Random.bytes(20)))
+  deal_each(source, Random.below(limit + 1), limit, Nat.from_bytes(Random.bytes(20)), words)
   raffle_each(source, Random.below(Int.max_value()), shares, big_shares)
 }
 
-fn main() {
-  draw_with_any_arguments(ByteSource.new(Random.bytes(1000)))
-  draw_with_any_arguments(random.new(Random.below(1000)))
-  draw_with_any_arguments(Device {})
+// ByteSource is Source, and random.Rng is Source.
+fn read_by_hand<S: Source>(take source: S) {
+  if source.next_chunk() is some(chunk) { Console.print("{chunk.bits} {64 / chunk.count}") }
+}
+
+// Dry is Shown, BadWeights is Shown, and TooFewEntries is Shown.
+fn print_failures(at: Size) {
+  too_few = TooFewEntries { asked: at, above_zero: 0 }
+  Console.print("{Dry {}} {BadWeights.negative(at)} {too_few}")
+}
+
+fn make_every_call(words: [Text]) {
+  read_by_hand(ByteSource.new(Random.bytes(1000)))
+  read_by_hand(random.new(Random.below(1000)))
+  print_failures(words.size)
+
+  draw_with_any_arguments(ByteSource.new(Random.bytes(1000)), words)
+  draw_with_any_arguments(random.new(Random.below(1000)), words)
+  draw_with_any_arguments(Device {}, words)
 }
 END
 
-methods=$(sed -En 's/^pub (inline )?fn Sampler\.([a-z0-9_]+).*/\2/p' "$package/fairdraw.stet")
-for method in $methods; do
-  grep -qiF "sampler.$method(" src/main.stet || { echo "the program has to call $method"; exit 1; }
+# A public call that's added later has to be added above. `Urn.size` is found as `urn.size(`, so
+# name a variable after its type. A plain function is found as `fairdraw.name(`. A line such as
+# `Dry is Shown` has to be named in the comment of a function that uses it.
+for module in $(grep -l '^pub module' ./*.stet); do
+  stet doc "$module" --quiet
+done > "$scratch/public"
+
+{
+  sed -En 's/^(pub|export) ([a-z]+ )*fn ([A-Za-z0-9_.]+).*/\3/p' "$scratch/public" |
+    sed '/\./!s/^/fairdraw./'
+  sed -En '/^pub trait Source/,/^}/s/^  (fn )?([a-z0-9_]+)[(<].*/Source.\2/p' source.stet
+} > "$scratch/names"
+
+grep -qx Urn.size "$scratch/names" || { echo "the public calls weren't found"; exit 1; }
+sed 's,//.*,,' "$scratch/calls" > "$scratch/code"
+while read -r name; do
+  grep -qiF "$name(" "$scratch/code" || { echo "the program has to call $name"; exit 1; }
+done < "$scratch/names"
+
+sed -En 's/^(pub )?([^ ]+ is [^ ]+).*/\2/p' "$scratch/public" | while read -r line; do
+  grep -qF "$line" "$scratch/calls" || { echo "the program has to use $line"; exit 1; }
 done
+
+new_program "$package"
+cat "$scratch/calls" - > src/main.stet <<'END'
+
+fn main() { make_every_call(Env.args().map(arg => "{arg}")) }
+END
 
 stet prove
 stet release
+
+new_library "$package"
+cat "$scratch/calls" - > games.stet <<'END'
+
+export fn play(words: [Text]) fails BadWeights | Dry | TooFewEntries | Unplugged {
+  make_every_call(words)
+}
+END
+
+stet release games.stet --lib c -o dist/c
