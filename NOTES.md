@@ -10,7 +10,7 @@ None.
 4. I get an answer only once the bits have settled it, so it's the one that any longer stream would have given. If my source runs dry before that, I get an error, and never an answer that's made from padding or from reused bits.
 5. My bits aren't wasted: a lone draw reads few, and a long run reads hardly more than its outcomes' information. README.md says how much more, which grows with the size of a table of weights.
 6. Every double in a float's range can come up, down to the tiniest, in proportion to the gap from it up to the next one.
-7. If my program has to prove its own guards, it can rely on a draw's bounds, whatever its source, and on the size of a shuffled list, a deal, a list of winners and an urn. If it asks for no proofs, it has to prove none of the package's claims.
+7. If my program or library has to prove its own guards, it can rely on a draw's bounds, and on the size of a shuffled list, a deal, a list of winners and an urn. That's so whatever its source, and whatever else it asks of the package. If it asks for no proofs, it has to prove none of the package's claims.
 8. Nothing is dealt or wins twice in one call, and a shuffle loses no item.
 9. A call that fails leaves my list or urn untouched, and gives me no partial result.
 10. A draw from an urn is the choice that a new table of its present weights would give, zeros included. It takes the same bits, and leaves later draws the same.

@@ -77,7 +77,7 @@ Give each sampler bits of its own. Two samplers that are given one `ByteSource` 
 A draw gives an answer only once the bits have settled it. If the source ends before that, the draw fails with `Dry`. A failure of the source's own is passed on. After either, every draw from that sampler fails with `Dry`, even one that needs no bits or asks for too many winners. Some outcomes need more bits than others, so trying a cut-off draw again would favor the quick ones, and so would dropping it and keeping the rest. From sources of one byte, that makes `chance(1, 10)` come true 8.6% of the time. Give the sampler enough bits for all of your draws, and have a source wait if its bits are only late.
 
 ## In a careful program
-Under `must only panic explicitly`, a program has to prove its own indexes, sums and divisions. It can rely on these, with any source and no check of its own on the answer:
+Under `must only panic explicitly`, a program or a library has to prove its own indexes, sums and divisions. It can rely on these with no check of its own on the answer, whatever its source, and whichever of the package's calls it makes:
 - `below(limit)` is at least 0 and less than `limit`, and `below_big(limit)` is less than `limit`.
 - `bits(n)` is less than 2^n.
 - `float_between(low, high)` is at least `low` and less than `high`.
@@ -172,4 +172,4 @@ These hold at every size and every stage of a run, for a source that gives any c
 - **The number of bits used,** which no proof limits. tests/thrift.tests tries lone draws, and long runs from one seed with tables of up to a million weights.
 - **Size.** test/large.stet tries limits and odds of 100 million bits, a million weights, ten million dice, eight million floats from 0 to 1 and from the widest range, a shuffle of three million, a deal of a million and a million winners.
 - **Time,** which no proof limits. test/large.stet checks that a new sampler's choice doesn't visit every weight, that an urn's draws and changes don't either, and that 100,000 winners from a new urn of a million take under a second.
-- **Importing.** test/importer.sh runs the example above in a new program, which doesn't have to prove any of this again. test/bounds.sh has a careful program prove each bound, for any arguments and bits, from a `ByteSource`, a generator and a source of its own. test/careful.sh releases and runs some everyday ones, and checks that an index that can be out of range is refused.
+- **Importing.** test/importer.sh runs the example above in a new program, which doesn't have to prove any of this again. test/bounds.sh has a careful program and a careful library prove each bound, for any arguments and bits, from a `ByteSource`, a generator and a source of their own. They make every public call, and the script fails if the package has one that they don't. test/careful.sh releases and runs some everyday programs, and checks that an index that can be out of range is refused. test/library.sh releases a careful library for other languages.

@@ -139,7 +139,9 @@ internal fn Urn.pick_winners<S: Source>(
   spec weights = (old self).values()
   spec state = (old pool).state(old reader)
 
-  proved require not reader.has_failed, count <= @count_above_zero()
+  // This and `pick` name the field. If they called `count_above_zero`, a careful program that calls
+  // it too would have to assume that it returns, and lose all its bounds.
+  proved require not reader.has_failed, count <= @above_zero
   claim fails == reader.has_failed
   claim @values() == if succeeds { after_wins(weights, result) } else { weights }
   claim if succeeds { result.size == count and are_winners(result, weights) }
@@ -192,7 +194,7 @@ internal fn Urn.pick_winners<S: Source>(
 // that it needs.
 internal fn Urn.pick<S: Source>(self, edit pool: Pool, edit reader: Reader<S>) -> Size
     fails Dry | S.Failure {
-  proved require not reader.has_failed, @count_above_zero() > 0
+  proved require not reader.has_failed, @above_zero > 0
   claim fails == reader.has_failed
   claim if succeeds { result < @values().size and @values()[result] > 0 }
   claim every stream: List<Bool> {
