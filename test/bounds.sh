@@ -187,12 +187,17 @@ END
 stet prove
 stet release
 
+# An export has to list all that it can fail with. So this one also shows that every failure of
+# every public call can be passed on to each language, as can the package's other plain data.
 new_library "$package"
 cat "$scratch/calls" - > games.stet <<'END'
 
 export fn play(words: [Text]) fails BadWeights | Dry | TooFewEntries | Unplugged {
   make_every_call(words)
 }
+
+export fn count_bits(chunk: Chunk) -> Int { chunk.count }
 END
 
+stet check games.stet --lib python,rust,c,js
 stet release games.stet --lib c -o dist/c
