@@ -16,6 +16,7 @@ None.
 10. A draw from an urn is the choice that a new table of its present weights would give, zeros included. It takes the same bits, and leaves later draws the same.
 11. From the same bits, a deal is the start of the shuffled list of 0 to its limit - 1. Neither takes more bits than drawing each place by hand.
 12. A float between 0 and 1 is the one that `float` gives. It takes the same bits, and leaves later draws the same.
+13. My library can pass `Dry`, `BadWeights` and `TooFewEntries` on to Python, Rust, C and JavaScript. Its caller can tell them apart, and gets their details.
 
 ## Other rules
 - A "fraction" in SPEC.md is an event with exact fractional odds.

@@ -90,6 +90,9 @@ So `names[sampler.below(3)]` proves and releases if there are three names, and `
 
 Such a program proves the package's claims again for its own source, which takes some 10 to 30 seconds the first time, or a minute if it makes every kind of draw. One that asks for no proofs doesn't have to prove any of them.
 
+## In a library for another language
+An export can pass on `Dry`, `BadWeights` and `TooFewEntries` to Python, Rust, C and JavaScript, as in `export fn roll(bytes: [u8]) -> Int fails Dry`. Each arrives as a type of its own, with its details. In Python, Rust and JavaScript it has its words too. C gets only the data, so if it needs the words, export a function that returns `"{failure}"`. An export can also take or return a `Chunk`. To keep a sampler, an urn or a table between calls, put it in a private field of your own type.
+
 ## Bits and speed
 If a sampler's very first draw is an event or a choice, it stops at the first bit that settles it, so such an event takes 2 bits on average at most, however long its odds are. Later draws also keep a reserve, which grows slowly to at most 63 bits.
 
@@ -172,4 +175,5 @@ These hold at every size and every stage of a run, for a source that gives any c
 - **The number of bits used,** which no proof limits. tests/thrift.tests tries lone draws, and long runs from one seed with tables of up to a million weights.
 - **Size.** test/large.stet tries limits and odds of 100 million bits, a million weights, ten million dice, eight million floats from 0 to 1 and from the widest range, a shuffle of three million, a deal of a million and a million winners.
 - **Time,** which no proof limits. test/large.stet checks that a new sampler's choice doesn't visit every weight, that an urn's draws and changes don't either, and that 100,000 winners from a new urn of a million take under a second.
-- **Importing.** test/importer.sh runs the example above in a new program, which doesn't have to prove any of this again. test/bounds.sh has a careful program and a careful library prove each bound, for any arguments and bits, from a `ByteSource`, a generator and a source of their own. They make every public call, and the script fails if the package has one that they don't. test/careful.sh releases and runs some everyday programs, and checks that an index that can be out of range is refused. test/library.sh releases a careful library for other languages.
+- **Importing.** test/importer.sh runs the example above in a new program, which doesn't have to prove any of this again. test/bounds.sh has a careful program and a careful library prove each bound, for any arguments and bits, from a `ByteSource`, a generator and a source of their own. They make every public call, and the script fails if the package has one that they don't. test/careful.sh releases and runs some everyday programs, and checks that an index that can be out of range is refused.
+- **Other languages.** test/library.sh releases a careful library for Python, Rust, C and JavaScript, and checks its answers and failures from the first three, so it needs python3, cargo and cc. The JavaScript is only built. test/bounds.sh checks that every public call's failures can be exported to all four.

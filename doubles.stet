@@ -5,8 +5,9 @@
 
 import ./model { Walked, cell_holding, gap_number, is_gap, narrowed }
 import ./reader { Reader }
-import ./source { Dry, Source }
+import ./source { Source }
 import ./stream { followed_by, follows_in_two }
+import ./types { Dry }
 
 // A double stores this many binary digits after its leading one.
 pub const fraction_bits = 52

@@ -19,17 +19,18 @@ import ./stream {
   appends_digits, followed_by, follows_in_two, number_at, number_splits, power_is_shift,
   width_is_size,
 }
+import ./types
 import ./urn as urns { are_winners }
 import ./weights { pick, values_of }
 
 pub trait Source = source.Source
-pub type Chunk = source.Chunk
+pub type Chunk = types.Chunk
 pub type ByteSource = source.ByteSource
-pub type Dry = source.Dry
+pub type Dry = types.Dry
 pub type Weights = weights.Weights
-pub type BadWeights = weights.BadWeights
+pub type BadWeights = types.BadWeights
 pub type Urn = urns.Urn
-pub type TooFewEntries = urns.TooFewEntries
+pub type TooFewEntries = types.TooFewEntries
 
 // A number that has this many zeros after its binary point is subnormal, and has no leading one.
 const subnormal_zeros = 1022

@@ -7,7 +7,8 @@ import ./intervals { odds_place_cell }
 import ./model { Drawn, event }
 import ./pool { Pool }
 import ./reader { Reader }
-import ./source { Dry, Source }
+import ./source { Source }
+import ./types { Dry }
 import ./weights { Weights, walk_on }
 
 // An event's probability, as a numerator and a denominator. Small ones seldom have to become Nats.

@@ -8,8 +8,9 @@
 import big { bit_size }
 import ./model { Drawn, State, bits_to_add, first_depth, from_pool, tries }
 import ./reader { Reader }
-import ./source { Dry, Source }
+import ./source { Source }
 import ./stream { appends_digits, followed_by, width_is_size }
+import ./types { Dry }
 
 const max_reserve = 24
 

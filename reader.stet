@@ -1,10 +1,11 @@
 // Hands out a source's bits in order, any number at a time, so that no draw can tell how the source
 // cut them into chunks.
 
-import ./source { Dry, Source }
+import ./source { Source }
 import ./stream {
   appends_digits, digits_of, digits_read_back, later_bits_are_ignored, number_at, number_splits,
 }
+import ./types { Dry }
 
 pub type BitCount = Int where 0 <= it <= 64
 

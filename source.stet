@@ -2,10 +2,7 @@
 // made.
 
 import random
-
-// From 1 to 64 fair bits, which are the lowest `count` bits of `bits`. The highest of those comes
-// first in the stream, and any bits above them are ignored.
-pub data Chunk { bits: u64, count: Int } where 1 <= count <= 64
+import ./types { Chunk }
 
 // A stream of fair, independent bits. How it's cut into chunks makes no difference to the draws.
 pub trait Source: Owned {
@@ -14,13 +11,6 @@ pub trait Source: Owned {
   // Returns the next bits, or none if there will never be any more. A source whose bits are only
   // late should wait for them. It's called only when a draw needs another bit.
   next_chunk(edit self) -> Chunk? fails Self.Failure
-}
-
-// The source ended before a draw was settled, or an earlier draw had already failed.
-pub data Dry {}
-
-Dry is Shown {
-  fn text(self) -> Text { "the source of random bits has run dry" }
 }
 
 // The bits of some bytes, with each byte's highest bit first. It runs dry at their end.

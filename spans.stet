@@ -5,9 +5,10 @@ import ./boundary { Boundary, Depth, nothing_is_rounded }
 import ./intervals { boundaries_place_cell, only_one_can_hold }
 import ./model { Walked, are_weights, end_cell, first_cell, holder, walk }
 import ./reader { Reader }
-import ./source { Dry, Source }
+import ./source { Source }
 import ./stream { power_is_shift }
 import ./sums { Span, SumTree }
+import ./types { Dry }
 
 // The span that a cell starts in. The cells from `first` up to but not `end` lie wholly within it.
 pub data Placing { span: Span, first: u64, end: u64 }

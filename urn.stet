@@ -7,20 +7,12 @@ import ./model {
 import ./orders { is_selection }
 import ./pool { Pool }
 import ./reader { Reader }
-import ./source { Dry, Source }
+import ./source { Source }
 import ./spans { Placing, place_cell, walk_spans }
 import ./stream { width_is_size }
 import ./sums { SumTree }
-import ./weights { BadWeights, to_nats, values_of }
-
-// An urn was asked for more winners than it has weights above zero. One index is one winner.
-pub data TooFewEntries { asked: Int, above_zero: Size }
-
-TooFewEntries is Shown {
-  fn text(self) -> Text {
-    "the urn was asked for {@asked}, but has {@above_zero.with_noun("weight", "weights")} above zero"
-  }
-}
+import ./types { BadWeights, Dry, TooFewEntries }
+import ./weights { to_nats, values_of }
 
 // Weights that can change between draws. It may be empty or all zero, and its entries keep their
 // indexes. A change takes time in proportion to the logarithm of its size.

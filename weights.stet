@@ -7,20 +7,9 @@ import ./intervals { boundaries_place_cell, only_one_can_hold }
 import ./model { Drawn, Walked, are_weights, choice, holder, start_of, walk }
 import ./pool { Pool }
 import ./reader { Reader }
-import ./source { Dry, Source }
+import ./source { Source }
 import ./stream { followed_by, power_is_shift, width_is_size }
-
-// Why some numbers can't be weights. An empty list is `all_zero`.
-pub type BadWeights = negative(Size) | all_zero
-
-BadWeights is Shown {
-  fn text(self) -> Text {
-    match self {
-      :negative(at) => "the weight at index {at} is negative"
-      :all_zero => "no weight is above zero"
-    }
-  }
-}
+import ./types { BadWeights, Dry }
 
 // Weights that are ready to choose from. The table never changes, so samplers can share it.
 pub type Weights {
