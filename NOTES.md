@@ -8,7 +8,7 @@ None.
 2. I never get an impossible outcome: one of zero weight, an integer at or above its limit, or a float outside its range. That's [0, 1), or from the low end that I asked for up to but not including the high end. A float is never -0.
 3. The same bits always give me the same draws, however my source hands them over.
 4. I get an answer only once the bits have settled it, so it's the one that any longer stream would have given. If my source runs dry before that, I get an error, and never an answer that's made from padding or from reused bits.
-5. My bits aren't wasted: a lone draw reads few, and a long run reads hardly more than its outcomes' information. README.md says how much more, which grows with the size of a table of weights.
+5. My bits aren't wasted: a lone draw reads few, and a long run reads hardly more than its outcomes' information. README.md says how much more, which grows with the size of a table of weights, and keeps growing with the length of the run.
 6. Every double in a float's range can come up, down to the tiniest, in proportion to the gap from it up to the next one.
 7. If my program or library has to prove its own guards, it can rely on a draw's bounds, and on the size of a shuffled list, a deal, a list of winners and an urn. That's so whatever its source, and whatever else it asks of the package. If it asks for no proofs, it has to prove none of the package's claims.
 8. Nothing is dealt or wins twice in one call, and a shuffle loses no item.

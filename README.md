@@ -108,7 +108,22 @@ A long run uses a little more than its outcomes' information. How much more depe
 | `choose` from 1,000 equal weights | 271 | 419 |
 | `choose` from a million equal weights | 5,561 | 6,020 |
 
-Each of those runs with n weights stayed under 300 + 6√n. Longer ones go a little higher, to 6,900 for 20 million choices from a million weights. A large table costs more because a sampler's early choices take too few digits at once to settle them, and so save nothing.
+Each of those runs with n weights stayed under 300 + 6√n. A large table costs more because a sampler's early choices take too few digits at once to settle them, and so save nothing.
+
+**The waste keeps growing for as long as a run lasts.** The reserve stops growing after about 8 million draws, and from then on bits are lost at a steady rate. For events and two-way choices, that's about one more bit for each million draws. From the seed 1, choices from the weights 1 and 2 took 77 extra bits in 100,000 draws, 189 in 100 million, 965 in a billion and 8,452 in ten billion. A larger table loses them faster, and above some 30,000 weights the rate grows about as its size does.
+
+| Draw | Extra bits in 100 million draws | In a billion | For each further million draws |
+|-|-:|-:|-:|
+| `below(6)` | 63 | 88 | under 0.1 |
+| `below` 10^18 | 78 | 460 | 0.4 to 0.7 |
+| `float_between(-10.0, 35.0)` | 28 | 355 | 0.3 to 0.5 |
+| `chance(1, 3)`, or `choose` from 1 and 2 | 189 | 965 | 0.6 to 1.0 |
+| `choose` from 1, 2, 3 and 4 | 557 | 1,614 | 1.1 to 1.7 |
+| `choose` from 1,000 equal weights | 636 | 2,033 | 1.4 to 2.0 |
+| `choose` from 100,000 equal weights | 2,373 | 6,938 | 4.2 to 5.1 |
+| `choose` from a million equal weights | 9,578 | 48,088 | 40 to 43 |
+
+The totals are from the seed 1. The rates are between those two lengths, from the seeds 1 to 5, or 1 to 3 for the two largest tables. An urn wastes what a table of its weights would. To budget for a long run, take its outcomes' information, add the figure for 100 million draws and the rate for each million after that, and leave a margin. Unless the outcomes are equally likely, their information varies from run to run too, usually by much more than the waste.
 
 These times include a seeded generator, on a 2.1 GHz Xeon. `stet build bench/main.stet -o tmp/bench && tmp/bench` measures yours. They're for long runs. A new sampler's choice from a million weights takes about 200 ns, so many samplers can share one table.
 
@@ -172,7 +187,7 @@ These hold at every size and every stage of a run, for a source that gives any c
 - **The same bits give the same draws,** however the source cuts them up. One seed's draws are pinned.
 - **A dry source is an error,** at exactly the draw where the plain version runs out. Every kind of draw still fails when the source works again.
 - **A caller's mistakes panic** (tests/mistakes.tests).
-- **The number of bits used,** which no proof limits. tests/thrift.tests tries lone draws, and long runs from one seed with tables of up to a million weights.
+- **The number of bits used,** which no proof limits. tests/thrift.tests tries lone draws, and long runs from one seed with tables of up to a million weights. test/large.stet pins the answers and bits of ten million choices. slow/waste.stet checks the totals above for a billion choices, and is only run by hand.
 - **Size.** test/large.stet tries limits and odds of 100 million bits, a million weights, ten million dice, eight million floats from 0 to 1 and from the widest range, a shuffle of three million, a deal of a million and a million winners.
 - **Time,** which no proof limits. test/large.stet checks that a new sampler's choice doesn't visit every weight, that an urn's draws and changes don't either, and that 100,000 winners from a new urn of a million take under a second.
 - **Importing.** test/importer.sh runs the example above in a new program, which doesn't have to prove any of this again. test/bounds.sh has a careful program and a careful library prove each bound, for any arguments and bits, from a `ByteSource`, a generator and a source of their own. They make every public call, and the script fails if the package has one that they don't. test/careful.sh releases and runs some everyday programs, and checks that an index that can be out of range is refused.

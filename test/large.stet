@@ -22,6 +22,15 @@ fn dice_are_even_and_cheap() -> Bool {
   chi_squared < 75.0 and F64(sampler.bits_used()) < 10_800_000.0 * F64(6).log2() + 150.0
 }
 
+// The reserve is full after 2^23 draws, which no other pinned run reaches.
+fn long_run_of_choices_is_as_it_was() -> Bool {
+  weights = Weights.new([1, 2])
+  var sampler = Sampler.new(random.new(1)), ones = 0
+  for _ in 0..10_000_000 { ones += sampler.choose(weights) }
+
+  ones == 6_669_019 and sampler.bits_used() == 9_180_712
+}
+
 // Half of the floats are below 1/2, a quarter below 1/4 and so on, and half end in a one.
 fn floats_are_even_at_every_scale() -> Bool {
   var sampler = Sampler.new(random.new(4)), counts = [0; 12], odd = 0
@@ -206,6 +215,7 @@ fn long_deals_have_no_repeats() -> Bool {
 
 fn main() {
   confirm("ten million dice", dice_are_even_and_cheap)
+  confirm("ten million choices from one seed", long_run_of_choices_is_as_it_was)
   confirm("eight million floats", floats_are_even_at_every_scale)
   confirm("eight million floats from the widest range", widest_range_is_even_at_every_scale)
   confirm("a megabyte that keeps missing a range", endless_tries_run_dry)
