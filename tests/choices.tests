@@ -85,3 +85,9 @@ test "weights that give no probabilities are refused" {
   expect Weights.from_big([]) fails :all_zero
   expect Weights.from_big([nat(0)]) fails :all_zero
 }
+
+test "a table with no weight above zero says so" {
+  var words = ""
+  _ = Weights.new(List.filled(each(0, 2), 0)) catch failure { words = "{failure}" }
+  expect words == "no weight is above zero"
+}

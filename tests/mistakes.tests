@@ -5,6 +5,7 @@ import fairdraw { BadWeights, ByteSource, Dry, Sampler, TooFewEntries, Urn }
 import random { Rng }
 import sim
 import tasks
+import ./helpers { on_bytes }
 import ./plain { nat }
 
 fn panics(draw: concurrent fn(edit Sampler<Rng>) fails Dry | BadWeights | TooFewEntries) -> Bool {
@@ -58,14 +59,6 @@ test "a float's ends panic unless both are finite" {
   expect panics((edit sampler) => _ = sampler.float_between(end, 1.0))
 }
 
-test "a float's ends panic even if the sampler has failed" {
-  expect panics((edit _) => {
-    var sampler = Sampler.new(ByteSource.new([]))
-    expect sampler.bits(1) fails Dry {}
-    _ = sampler.float_between(5.0, 2.0)
-  })
-}
-
 test "a deal panics if its count is below 0 or above its limit" {
   (count, limit) = each((6, 5), (1, 0), (-1, 5), (-1, 0), (Int.max_value(), 5))
   expect panics((edit sampler) => _ = sampler.deal(count, limit))
@@ -98,4 +91,30 @@ test "a negative count of winners panics" {
     var urn = Urn.new([1, 2, 3])
     _ = sampler.draw_winners(edit urn, count)
   })
+}
+
+fn panics_when_dry(
+  draw: concurrent fn(edit Sampler<ByteSource>) fails Dry | BadWeights | TooFewEntries,
+) -> Bool {
+  panics((edit _) => {
+    var sampler = on_bytes([])
+    expect sampler.bits(1) fails Dry {}
+    draw(edit sampler)
+  })
+}
+
+test "a mistake panics even if the sampler has run dry" {
+  expect panics_when_dry((edit sampler) => _ = sampler.below(0))
+  expect panics_when_dry((edit sampler) => _ = sampler.chance(4, 3))
+  expect panics_when_dry((edit sampler) => _ = sampler.bits(65))
+  expect panics_when_dry((edit sampler) => _ = sampler.float_between(5.0, 2.0))
+  expect panics_when_dry((edit sampler) => _ = sampler.deal(6, 5))
+  expect panics_when_dry((edit sampler) => _ = sampler.deal_big(6, nat(5)))
+  expect panics_when_dry((edit sampler) => {
+    var urn = Urn.new([1, 2])
+    _ = sampler.draw_winners(edit urn, -1)
+  })
+
+  // A call that's no mistake only fails.
+  expect panics_when_dry((edit sampler) => _ = sampler.below(1)) fails Dry {}
 }
