@@ -5,6 +5,7 @@ pub module
 import big { Nat, limbs_value }
 import ./deals { dealt_by, dealt_by_big }
 import ./doubles { Doubles, double_of, fraction_bits, narrow }
+import ./integers
 import ./model {
   Drawn, DrawnList, State, after_wins, are_partners, choice, event, float_in_range, float_tries,
   high_limit, integer, is_gap_above, is_short_of_a_double, narrow_integer, raffle, rank_of,
@@ -99,29 +100,7 @@ pub fn Sampler.below(edit self, limit: Int) -> Int fails Dry | S.Failure {
   }
 
   @reader.check_usable()
-  if limit <= 1 << max_width { return Int(@below_narrow(u64(limit))) }
-
-  // Only the leading bits go through the pool. That overshoots less than once in 2^38 tries.
-  largest = u64(limit - 1)
-  low_width = largest.bit_width() - max_width
-  proof width_is_size(largest)
-  prove low_width == model.low_width(limit) and (largest >> low_width) + 1 == high_limit(limit)
-  loop {
-    decreases @reader.bits_to_go()
-    invariant every stream: List<Bool> {
-      if @reader.is_reading(stream) {
-        (old @reader).is_reading(stream)
-          and wide_integer(stream, (old self).state(), limit)
-            == wide_integer(stream, @state(), limit)
-      }
-    }
-
-    high = @below_narrow((largest >> low_width) + 1)
-    low = @reader.read_bits(low_width)
-    proof appends_digits(high, max_width, low, low_width)
-    drawn = (high << low_width) | low
-    if drawn <= largest { return Int(drawn) }
-  }
+  integers.below(limit, edit @pool, edit @reader)
 }
 
 // The same as `below`, for a limit of any length. For a limit that fits in an Int, the two give the
@@ -136,111 +115,8 @@ pub fn Sampler.below_big(edit self, limit: Nat) -> Nat fails Dry | S.Failure {
     }
   }
 
-  if limit.to_u64() is some(word) and Int.of(word) is some(small) {
-    return Nat.from_u64(u64(@below(small)))
-  }
-
   @reader.check_usable()
-  largest = limit.checked_sub(Nat.from_u64(1)) else never
-  low_width = largest.bit_length() - max_width
-  prove low_width == model.low_width(limit.value())
-  proof power_is_shift(low_width)
-  prove largest.value() / (1 << low_width) + 1 == high_limit(limit.value())
-  largest_high = largest.shr(low_width).to_u64() else never
-  loop {
-    decreases @reader.bits_to_go()
-    invariant every stream: List<Bool> {
-      if @reader.is_reading(stream) {
-        (old @reader).is_reading(stream)
-          and wide_integer(stream, (old self).state(), limit.value())
-            == wide_integer(stream, @state(), limit.value())
-      }
-    }
-
-    drawn = @append_bits(@below_narrow(largest_high + 1), low_width)
-    if drawn.compare(largest) <= 0 { return drawn }
-  }
-}
-
-// Returns the number whose binary digits are those of `high`, and then the next `count` bits.
-fn Sampler.append_bits(edit self, high: u64, count: Size) -> Nat fails Dry | S.Failure {
-  spec start = (old self).bits_used()
-
-  proved require not @reader.has_failed
-  claim fails == @reader.has_failed
-  claim if succeeds {
-    @bits_used() == start + count and identical(@pool, old @pool)
-  }
-
-  claim every stream: List<Bool> {
-    if @reader.is_reading(stream) {
-      (old @reader).is_reading(stream)
-        and if succeeds {
-          result.value() == followed_by(high, stream, start, count)
-        } else {
-          stream.size < start + count
-        }
-    }
-  }
-
-  whole = count / 64
-  partial = count % 64
-  var limbs = List.filled(whole + 2, u64(0))
-  if partial > 0 { limbs[whole + 1] = high >> (64 - partial) }
-  low = @reader.read_bits(partial)
-  limbs[whole] = (high <<% partial) | low
-  proof spans_two_limbs(limbs[whole..], high, low, partial)
-  for at in reverse 0..whole {
-    spec taken = count - 64 * at
-
-    invariant limbs.size == whole + 2 and not @reader.has_failed and @bits_used() == start + taken
-    invariant every stream: List<Bool> {
-      if @reader.is_reading(stream) {
-        (old @reader).is_reading(stream)
-          and limbs_value(limbs[at..]) == followed_by(high, stream, start, taken)
-      }
-    }
-
-    limbs[at] = @reader.read_bits(64)
-    prove every stream: List<Bool> {
-      followed_by(high, stream, start, count - 64 * at) == followed_by(
-        followed_by(high, stream, start, count - 64 * at - 64),
-        stream,
-        start + count - 64 * at - 64,
-        64,
-      )
-    } by {
-      follows_in_two(high, stream, start, count - 64 * at - 64, 64)
-    }
-  }
-
-  while limbs.last() == 0 {
-    proof big.prefix_value_step(limbs, limbs.size - 1)
-    _ = limbs.pop()
-  }
-
-  Nat { limbs }
-}
-
-inline fn Sampler.below_narrow(edit self, limit: u64) -> u64 fails Dry | S.Failure {
-  require 1 <= limit <= 1 << max_width
-  proved require not @reader.has_failed
-  claim fails == @reader.has_failed
-  claim if succeeds { result < limit and @bits_used() >= (old self).bits_used() }
-  claim every stream: List<Bool> {
-    if @reader.is_reading(stream) {
-      (old @reader).is_reading(stream)
-        and narrow_integer(stream, (old self).state(), limit)
-          == if succeeds { @drew(result) } else { none }
-    }
-  }
-
-  proof width_is_size(limit - 1)
-  prove limit.is_power_of_two() == (limit == 1 << (limit - 1).bit_width())
-
-  // A power of two leaves nothing over, so it has no need of the pool or its reserve.
-  if limit.is_power_of_two() { return @reader.read_bits(limit.trailing_zeros()) }
-  @pool.draw_below(limit, edit @reader)
+  integers.below_big(limit, edit @pool, edit @reader)
 }
 
 // Returns true with a probability of exactly numerator / denominator.
@@ -592,15 +468,6 @@ spec fn Sampler.drew(self, answer: Int) -> Drawn { Drawn { answer, after: @state
 
 spec fn Sampler.drew_list(self, answers: [Int]) -> DrawnList {
   DrawnList { answers, after: @state() }
-}
-
-proof fn spans_two_limbs(limbs: [u64], high: u64, low: u64, count: Int) {
-  require 0 <= count < 64, low < 1 << count, limbs.size == 2
-  require limbs[0] == (high <<% count) | low
-  require limbs[1] == if count > 0 { high >> (64 - count) } else { 0 }
-  claim limbs_value(limbs) == high * (1 << count) + low
-
-  prove limbs_value(limbs) == limbs[1] * (1 << 64) + limbs[0]
 }
 
 proof fn digits_make_a_double(stream: [Bool], start: Int, zeros: Int, fraction: Int) {
