@@ -2,24 +2,20 @@
 
 pub module
 
-import big { Nat, limbs_value }
+import big { Nat }
 import ./deals { dealt_by, dealt_by_big }
-import ./doubles { Doubles, double_of, fraction_bits, narrow }
+import ./floats
 import ./integers
 import ./model {
-  Drawn, DrawnList, State, after_wins, are_partners, choice, event, float_in_range, float_tries,
-  high_limit, integer, is_gap_above, is_short_of_a_double, narrow_integer, raffle, rank_of,
-  shuffled, wide_integer,
+  Drawn, DrawnList, State, after_wins, are_partners, choice, event, float_in_range, integer,
+  is_gap_above, is_short_of_a_double, raffle, rank_of, shuffled,
 }
 import ./odds { decide }
 import ./orders { is_selection, partners_go_on, swaps_repeat_nothing }
-import ./pool { Pool, max_width }
+import ./pool { Pool }
 import ./reader { Reader }
 import ./source
-import ./stream {
-  appends_digits, followed_by, follows_in_two, number_at, number_splits, power_is_shift,
-  width_is_size,
-}
+import ./stream { number_at }
 import ./types
 import ./urn as urns { are_winners }
 import ./weights { pick, values_of }
@@ -32,9 +28,6 @@ pub type Weights = weights.Weights
 pub type BadWeights = types.BadWeights
 pub type Urn = urns.Urn
 pub type TooFewEntries = types.TooFewEntries
-
-// A number that has this many zeros after its binary point is subnormal, and has no leading one.
-const subnormal_zeros = 1022
 
 // Makes draws from a source's bits. It can't be copied, since a copy would use the same bits again.
 //
@@ -200,27 +193,7 @@ pub fn Sampler.float(edit self) -> F64 fails Dry | S.Failure {
   }
 
   @reader.check_usable()
-
-  // The stream is the real number's binary digits, so its leading zeros give the exponent.
-  zeros = @reader.count_zeros(subnormal_zeros)
-  prove every stream: List<Bool> {
-    if @reader.is_reading(stream) and stream.size < @bits_used() + fraction_bits {
-      is_short_of_a_double(stream, start)
-    }
-  } by {
-    short_fraction_is_short(stream, start, zeros)
-  }
-
-  fraction = @reader.read_bits(fraction_bits)
-  bits = (u64(subnormal_zeros - zeros) << fraction_bits) | fraction
-  prove bits == (1022 - zeros) * (1 << 52) + fraction
-  prove every stream: List<Bool> {
-    if @reader.is_reading(stream) { is_gap_above(bits, stream, start, @bits_used()) }
-  } by {
-    digits_make_a_double(stream, start, zeros, fraction)
-  }
-
-  F64.from_bits(bits)
+  floats.from_0_to_1(edit @reader)
 }
 
 // Returns a uniform real number from `low` up to but not including `high`, rounded down to a
@@ -240,31 +213,7 @@ pub fn Sampler.float_between(edit self, low: F64, high: F64) -> F64 fails Dry | 
   }
 
   @reader.check_usable()
-  var range = Doubles.between(low, high)
-
-  // Trying again wastes bits, and half a cell can be a quarter of a narrow range's tries.
-  if range.lone_half() is some(end) {
-    if @chance(1, 2 * range.cell_count() - 1) { return double_of(end) }
-    range = range.without(end)
-  }
-
-  loop {
-    decreases @reader.bits_to_go()
-    invariant not @reader.has_failed
-    invariant every stream: List<Bool> {
-      if @reader.is_reading(stream) {
-        (old @reader).is_reading(stream)
-          and float_in_range(stream, (old self).state(), lowest, highest)
-            == float_tries(stream, @state(), range.lowest, range.highest)
-      }
-    }
-
-    cell = range.first_cell() + @below(range.cell_count())
-    rank = narrow(cell, range.scale(), edit @reader)
-
-    // The cell at the end that's nearer 0 may still stick out, if there are over 2^51 of them.
-    if range.has(rank) { return double_of(rank) }
-  }
+  floats.between(low, high, edit @pool, edit @reader)
 }
 
 // Puts the items in an order that's exactly as likely as any other. If it fails, none has moved.
@@ -468,28 +417,4 @@ spec fn Sampler.drew(self, answer: Int) -> Drawn { Drawn { answer, after: @state
 
 spec fn Sampler.drew_list(self, answers: [Int]) -> DrawnList {
   DrawnList { answers, after: @state() }
-}
-
-proof fn digits_make_a_double(stream: [Bool], start: Int, zeros: Int, fraction: Int) {
-  spec lead = min(zeros + 1, 1022)
-  spec bits = (1022 - zeros) * (1 << 52) + fraction
-
-  require 0 <= zeros <= 1022, start + lead + 52 <= stream.size
-  require number_at(stream, start, lead) == Int(zeros < 1022)
-  require number_at(stream, start + lead, 52) == fraction
-
-  claim is_gap_above(bits, stream, start, start + lead + 52)
-
-  number_splits(stream, start, lead, 52)
-}
-
-proof fn short_fraction_is_short(stream: [Bool], start: Int, zeros: Int) {
-  spec lead = min(zeros + 1, 1022)
-
-  require 0 <= zeros <= 1022, start + lead <= stream.size < start + lead + 52
-  require number_at(stream, start, lead) <= 1
-
-  claim is_short_of_a_double(stream, start)
-
-  number_splits(stream, start, lead, stream.size - start - lead)
 }
