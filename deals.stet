@@ -6,7 +6,7 @@
 
 import big { Nat }
 import ./model { are_partners, shuffled }
-import ./weights { values_of }
+import ./nats { values_of }
 
 // Returns the numbers in the first places, given their partners.
 internal fn dealt_by(partners: [Int], limit: ProofOnly<Int>) -> List<Int> {

@@ -10,6 +10,7 @@ import ./model {
   Drawn, DrawnList, State, after_wins, are_partners, choice, event, float_in_range, integer,
   is_gap_above, is_short_of_a_double, raffle, rank_of, shuffled,
 }
+import ./nats { values_of }
 import ./odds { decide }
 import ./orders { is_selection, partners_go_on, swaps_repeat_nothing }
 import ./pool { Pool }
@@ -18,7 +19,7 @@ import ./source
 import ./stream { number_at }
 import ./types
 import ./urn as urns { are_winners }
-import ./weights { pick, values_of }
+import ./weights { pick }
 
 pub trait Source = source.Source
 pub type Chunk = types.Chunk

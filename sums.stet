@@ -6,7 +6,7 @@
 
 import big { Nat }
 import ./amount { Amount }
-import ./weights { values_of }
+import ./nats { values_of }
 
 type Height = Int where 0 <= it <= 56
 

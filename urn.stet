@@ -4,6 +4,7 @@ import big { Nat }
 import ./model {
   Drawn, DrawnList, State, after_wins, are_weights, choice, count_above_zero, raffle,
 }
+import ./nats { to_nats, values_of }
 import ./orders { is_selection }
 import ./pool { Pool }
 import ./reader { Reader }
@@ -12,7 +13,6 @@ import ./spans { Placing, place_cell, walk_spans }
 import ./stream { width_is_size }
 import ./sums { SumTree }
 import ./types { BadWeights, Dry, TooFewEntries }
-import ./weights { to_nats, values_of }
 
 // Weights that can change between draws. It may be empty or all zero, and its entries keep their
 // indexes. A change takes time in proportion to the logarithm of its size.

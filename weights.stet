@@ -5,6 +5,7 @@ import big { Nat, bit_size }
 import ./boundary { Boundary, Depth, kept_digits }
 import ./intervals { boundaries_place_cell, only_one_can_hold }
 import ./model { Drawn, Walked, are_weights, choice, holder, start_of, walk }
+import ./nats { sum_of, to_nats, values_of }
 import ./pool { Pool }
 import ./reader { Reader }
 import ./source { Source }
@@ -273,25 +274,6 @@ fn walk_exactly<S: Source>(weights: [Nat], cell: u64, edit reader: Reader<S>) ->
   }
 }
 
-fn sum_of(weights: [Nat]) -> Nat {
-  claim result.value() == values_of(weights).sum()
-  claim (result.value() == 0) == weights.all(weight => weight.value() == 0)
-
-  var sum = Nat.zero()
-  for weight in weights { sum = sum.add(weight) }
-  sum
-}
-
-internal fn to_nats(weights: [Int]) -> List<Nat> {
-  proved require every weight in weights { weight >= 0 }
-  claim values_of(result) == weights
-
-  var nats = List<Nat>()
-  for weight in weights { nats.push(Nat.from_u64(u64(weight))) }
-
-  nats
-}
-
 // The claims above are written in terms of these definitions.
 
 // The weights that the table was made from.
@@ -303,8 +285,6 @@ spec fn Exact.values(self) -> [Int] {
     :large(large) => values_of(large)
   }
 }
-
-pub spec fn values_of(weights: [Nat]) -> [Int] { weights.map(weight => weight.value()) }
 
 spec fn is_possible(weights: [Int], outcome: Int) -> Bool {
   0 <= outcome < weights.size and weights[outcome] != 0
