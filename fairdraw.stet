@@ -3,16 +3,16 @@
 pub module
 
 import big { Nat }
-import ./deals { dealt_by, dealt_by_big }
+import ./deals { dealt_by, dealt_by_big, draw_partners }
 import ./floats
-import ./integers
+import ./integers { below_narrow, below_wide, is_narrow }
 import ./model {
-  Drawn, DrawnList, State, after_wins, are_partners, choice, event, float_in_range, integer,
-  is_gap_above, is_short_of_a_double, raffle, rank_of, shuffled,
+  Drawn, DrawnList, State, after_wins, choice, event, float_in_range, integer, is_gap_above,
+  is_short_of_a_double, raffle, rank_of, shuffled,
 }
 import ./nats { values_of }
 import ./odds { decide }
-import ./orders { is_selection, partners_go_on, swaps_repeat_nothing }
+import ./orders { is_selection, swaps_repeat_nothing }
 import ./pool { Pool }
 import ./reader { Reader }
 import ./source
@@ -94,7 +94,13 @@ pub fn Sampler.below(edit self, limit: Int) -> Int fails Dry | S.Failure {
   }
 
   @reader.check_usable()
-  integers.below(limit, edit @pool, edit @reader)
+
+  // Going through `integers.below` here makes a die take a quarter longer.
+  if is_narrow(limit) {
+    return Int(below_narrow(u64(limit), edit @pool, edit @reader))
+  }
+
+  below_wide(limit, edit @pool, edit @reader)
 }
 
 // The same as `below`, for a limit of any length. For a limit that fits in an Int, the two give the
@@ -235,7 +241,8 @@ pub fn Sampler.shuffle<S, T: Any>(edit self, edit items: [T]) fails Dry | S.Fail
     }
   }
 
-  partners = @draw_partners(items.size, items.size)
+  @reader.check_usable()
+  partners = draw_partners(items.size, Int(items.size), edit @pool, edit @reader)
   for place, partner in partners {
     invariant every at, from in shuffled(partners[..place], size) {
       0 <= from < size and identical(items[at], (old items)[from])
@@ -258,7 +265,8 @@ pub fn Sampler.deal(edit self, count: Int, limit: Int) -> List<Int> fails Dry | 
     }
   }
 
-  partners = @draw_partners(count, limit)
+  @reader.check_usable()
+  partners = draw_partners(count, limit, edit @pool, edit @reader)
   proof swaps_repeat_nothing(partners, limit)
   dealt_by(partners, proof_only(limit))
 }
@@ -283,76 +291,9 @@ pub fn Sampler.deal_big(edit self, count: Int, limit: Nat) -> List<Nat> fails Dr
   if Nat.from_u64(u64(count)).compare(limit) > 0 { panic("the count is above the limit") }
 
   @reader.check_usable()
-  var partners = List<Nat>()
-  for at in 0..count {
-    invariant not @reader.has_failed and partners.size == at
-    invariant are_partners(values_of(partners), limit.value())
-    invariant every stream: List<Bool> {
-      if @reader.is_reading(stream) {
-        (old @reader).is_reading(stream)
-          and model.partners(stream, (old self).state(), at, limit.value())
-            == @drew_list(values_of(partners))
-      }
-    }
-
-    prove every stream: List<Bool> {
-      if model.partners(stream, (old self).state(), at + 1, limit.value()) is none {
-        model.partners(stream, (old self).state(), count, limit.value()) is none
-      }
-    } by {
-      partners_go_on(stream, (old self).state(), at + 1, count, limit.value())
-    }
-
-    place = Nat.from_u64(u64(at))
-    places_left = limit.checked_sub(place) else never
-    partners.push(place.add(@below_big(places_left)))
-  }
-
+  partners = draw_partners(count, limit, edit @pool, edit @reader)
   proof swaps_repeat_nothing(values_of(partners), limit.value())
   dealt_by_big(partners, proof_only(limit))
-}
-
-// For each of the first `count` places of `limit`, draws the one that a shuffle swaps it with. That
-// is any place from itself on.
-fn Sampler.draw_partners(edit self, count: Int, limit: Int) -> List<Int> fails Dry | S.Failure {
-  proved require 0 <= count <= limit
-  claim fails == @reader.has_failed
-  claim if old @reader.has_failed { fails Dry }
-  claim if succeeds { result.size == count and are_partners(result, limit) }
-  claim every stream: List<Bool> {
-    if @reader.is_reading(stream) { (old @reader).is_reading(stream) }
-  }
-
-  claim every stream: List<Bool> {
-    if @has_read(stream, since: old self) {
-      model.partners(stream, (old self).state(), count, limit)
-        == if succeeds { @drew_list(result) } else { none }
-    }
-  }
-
-  @reader.check_usable()
-  var partners = List<Int>()
-  for place in 0..count {
-    invariant not @reader.has_failed and partners.size == place and are_partners(partners, limit)
-    invariant every stream: List<Bool> {
-      if @reader.is_reading(stream) {
-        (old @reader).is_reading(stream)
-          and model.partners(stream, (old self).state(), place, limit) == @drew_list(partners)
-      }
-    }
-
-    prove every stream: List<Bool> {
-      if model.partners(stream, (old self).state(), place + 1, limit) is none {
-        model.partners(stream, (old self).state(), count, limit) is none
-      }
-    } by {
-      partners_go_on(stream, (old self).state(), place + 1, count, limit)
-    }
-
-    partners.push(place + @below(limit - place))
-  }
-
-  partners
 }
 
 // Returns the index of one of the urn's entries. It gives the same answer, and takes the same bits,

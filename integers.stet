@@ -12,12 +12,15 @@ import ./source { Source }
 import ./stream { appends_digits, followed_by, follows_in_two, power_is_shift, width_is_size }
 import ./types { Dry }
 
+pub inline fn is_narrow(limit: Int) -> Bool { limit <= 1 << max_width }
+
 // Returns an integer from 0 to `limit - 1`.
 internal inline fn below<S: Source>(limit: Int, edit pool: Pool, edit reader: Reader<S>) -> Int
     fails Dry | S.Failure {
   spec before = (old pool).state(old reader)
 
-  proved require not reader.has_failed, limit >= 1
+  require limit >= 1
+  proved require not reader.has_failed
   claim fails == reader.has_failed
   claim if succeeds { 0 <= result < limit and reader.bits_used() >= before.at }
   claim every stream: List<Bool> {
@@ -28,7 +31,51 @@ internal inline fn below<S: Source>(limit: Int, edit pool: Pool, edit reader: Re
     }
   }
 
-  if limit <= 1 << max_width { return Int(below_narrow(u64(limit), edit pool, edit reader)) }
+  if is_narrow(limit) { return Int(below_narrow(u64(limit), edit pool, edit reader)) }
+  below_wide(limit, edit pool, edit reader)
+}
+
+internal inline fn below_narrow<S: Source>(
+  limit: u64,
+  edit pool: Pool,
+  edit reader: Reader<S>,
+) -> u64 fails Dry | S.Failure {
+  spec before = (old pool).state(old reader)
+
+  require 1 <= limit <= 1 << max_width
+  proved require not reader.has_failed
+  claim fails == reader.has_failed
+  claim if succeeds { result < limit and reader.bits_used() >= before.at }
+  claim every stream: List<Bool> {
+    if reader.is_reading(stream) {
+      (old reader).is_reading(stream)
+        and narrow_integer(stream, before, limit)
+          == if succeeds { Drawn { answer: result, after: pool.state(reader) } } else { none }
+    }
+  }
+
+  proof width_is_size(limit - 1)
+  prove limit.is_power_of_two() == (limit == 1 << (limit - 1).bit_width())
+
+  // A power of two leaves nothing over, so it has no need of the pool or its reserve.
+  if limit.is_power_of_two() { return reader.read_bits(limit.trailing_zeros()) }
+  pool.draw_below(limit, edit reader)
+}
+
+internal inline fn below_wide<S: Source>(limit: Int, edit pool: Pool, edit reader: Reader<S>) -> Int
+    fails Dry | S.Failure {
+  spec before = (old pool).state(old reader)
+
+  proved require not reader.has_failed, limit > 1 << max_width
+  claim fails == reader.has_failed
+  claim if succeeds { 0 <= result < limit and reader.bits_used() >= before.at }
+  claim every stream: List<Bool> {
+    if reader.is_reading(stream) {
+      (old reader).is_reading(stream)
+        and wide_integer(stream, before, limit)
+          == if succeeds { Drawn { answer: result, after: pool.state(reader) } } else { none }
+    }
+  }
 
   largest = u64(limit - 1)
   low_width = largest.bit_width() - max_width
@@ -51,7 +98,8 @@ internal inline fn below<S: Source>(limit: Int, edit pool: Pool, edit reader: Re
   }
 }
 
-// The same, for a limit of any length. `below` has its own loop so that it never makes a Nat.
+// The same as `below`, for a limit of any length. It doesn't share the loop of `below_wide`, which
+// is quick because it makes no Nats.
 internal fn below_big<S: Source>(limit: Nat, edit pool: Pool, edit reader: Reader<S>) -> Nat
     fails Dry | S.Failure {
   spec before = (old pool).state(old reader)
@@ -95,30 +143,6 @@ internal fn below_big<S: Source>(limit: Nat, edit pool: Pool, edit reader: Reade
     drawn = append_bits(high, low_width, edit reader)
     if drawn.compare(largest) <= 0 { return drawn }
   }
-}
-
-inline fn below_narrow<S: Source>(limit: u64, edit pool: Pool, edit reader: Reader<S>) -> u64
-    fails Dry | S.Failure {
-  spec before = (old pool).state(old reader)
-
-  require 1 <= limit <= 1 << max_width
-  proved require not reader.has_failed
-  claim fails == reader.has_failed
-  claim if succeeds { result < limit and reader.bits_used() >= before.at }
-  claim every stream: List<Bool> {
-    if reader.is_reading(stream) {
-      (old reader).is_reading(stream)
-        and narrow_integer(stream, before, limit)
-          == if succeeds { Drawn { answer: result, after: pool.state(reader) } } else { none }
-    }
-  }
-
-  proof width_is_size(limit - 1)
-  prove limit.is_power_of_two() == (limit == 1 << (limit - 1).bit_width())
-
-  // A power of two leaves nothing over, so it has no need of the pool or its reserve.
-  if limit.is_power_of_two() { return reader.read_bits(limit.trailing_zeros()) }
-  pool.draw_below(limit, edit reader)
 }
 
 // Returns the number whose binary digits are those of `high`, and then the next `count` bits.
