@@ -47,11 +47,7 @@ pub inline fn Doubles.scale(self) -> Scale {
   max(gap_scale(@lowest), gap_scale(@highest))
 }
 
-pub inline fn Doubles.first_cell(self) -> Cell {
-  claim starts_at_a_double(result, model.widest_scale(@lowest, @highest))
-
-  cell_of(@lowest, @scale())
-}
+pub inline fn Doubles.first_cell(self) -> Cell { cell_of(@lowest, @scale()) }
 
 pub inline fn Doubles.cell_count(self) -> Int {
   claim result == model.cell_count(@lowest, @highest)
@@ -84,7 +80,7 @@ internal inline fn narrow<S: Source>(
   start_scale: Scale,
   edit reader: Reader<S>,
 ) -> Rank fails Dry | S.Failure {
-  proved require not reader.has_failed, starts_at_a_double(start, start_scale)
+  proved require not reader.has_failed
   claim fails == reader.has_failed
   claim if succeeds {
     if is_gap(start, start_scale) {
@@ -188,9 +184,6 @@ inline fn rank_at(cell: Cell, scale: Scale) -> Rank {
   offset = scale << fraction_bits
   if cell < 0 { cell - offset } else { cell + offset }
 }
-
-// Every cell does, but for the very lowest of the widest ones, which starts at -2^1024.
-spec fn starts_at_a_double(cell: Int, scale: Int) -> Bool { scale < 2045 or cell > -(1 << 53) }
 
 // Whether a cell's number can take `count` more digits.
 spec fn has_room(cell: Int, count: Int) -> Bool {

@@ -4,11 +4,12 @@ pub module
 
 import big { Nat }
 import ./deals { dealt_by, dealt_by_big, draw_partners }
+import ./doubles { Doubles, double_of, narrow }
 import ./floats
 import ./integers { below_narrow, below_wide, is_narrow }
 import ./model {
-  Drawn, DrawnList, State, after_wins, choice, event, float_in_range, integer, is_gap_above,
-  is_short_of_a_double, raffle, rank_of, shuffled,
+  Drawn, DrawnList, State, after_wins, choice, event, float_in_range, float_tries, integer,
+  is_gap_above, is_short_of_a_double, raffle, rank_of, shuffled,
 }
 import ./nats { values_of }
 import ./odds { decide }
@@ -220,7 +221,31 @@ pub fn Sampler.float_between(edit self, low: F64, high: F64) -> F64 fails Dry | 
   }
 
   @reader.check_usable()
-  floats.between(low, high, edit @pool, edit @reader)
+  var range = Doubles.between(low, high)
+
+  // Trying again wastes bits, and half a cell can be a quarter of a narrow range's tries.
+  if range.lone_half() is some(end) {
+    if @chance(1, 2 * range.cell_count() - 1) { return double_of(end) }
+    range = range.without(end)
+  }
+
+  loop {
+    decreases @reader.bits_to_go()
+    invariant not @reader.has_failed
+    invariant every stream: List<Bool> {
+      if @reader.is_reading(stream) {
+        (old @reader).is_reading(stream)
+          and float_in_range(stream, (old self).state(), lowest, highest)
+            == float_tries(stream, @state(), range.lowest, range.highest)
+      }
+    }
+
+    cell = range.first_cell() + @below(range.cell_count())
+    rank = narrow(cell, range.scale(), edit @reader)
+
+    // The cell at the end that's nearer 0 may still stick out, if there are over 2^51 of them.
+    if range.has(rank) { return double_of(rank) }
+  }
 }
 
 // Puts the items in an order that's exactly as likely as any other. If it fails, none has moved.

@@ -1,11 +1,8 @@
-// Draws a uniform real number, and rounds it down to a double. doubles.stet explains ranks, gaps
-// and cells.
+// Reads the stream as a real number from 0 to 1, and rounds it down to a double. doubles.stet is
+// for a float between other ends.
 
-import ./doubles { Doubles, double_of, fraction_bits, narrow }
-import ./integers { below }
-import ./model { Drawn, float_in_range, float_tries, is_gap_above, is_short_of_a_double, rank_of }
-import ./odds { Odds, decide }
-import ./pool { Pool }
+import ./doubles { fraction_bits }
+import ./model { is_gap_above, is_short_of_a_double }
 import ./reader { Reader }
 import ./source { Source }
 import ./stream { number_at, number_splits }
@@ -52,61 +49,6 @@ internal inline fn from_0_to_1<S: Source>(edit reader: Reader<S>) -> F64 fails D
   }
 
   F64.from_bits(bits)
-}
-
-// Returns a double from `low` up to but not including `high`.
-internal inline fn between<S: Source>(
-  low: F64,
-  high: F64,
-  edit pool: Pool,
-  edit reader: Reader<S>,
-) -> F64 fails Dry | S.Failure {
-  spec before = (old pool).state(old reader)
-  spec lowest = rank_of(low)
-  spec highest = rank_of(high) - 1
-
-  require low.is_finite(), high.is_finite(), low < high
-  proved require not reader.has_failed
-  claim fails == reader.has_failed
-  claim if succeeds { low <= result < high and result.bits() != 1 << 63 }
-  claim every stream: List<Bool> {
-    if reader.is_reading(stream) {
-      (old reader).is_reading(stream)
-        and float_in_range(stream, before, lowest, highest)
-          == if succeeds {
-            Drawn { answer: rank_of(result), after: pool.state(reader) }
-          } else {
-            none
-          }
-    }
-  }
-
-  var range = Doubles.between(low, high)
-
-  // Trying again wastes bits, and half a cell can be a quarter of a narrow range's tries.
-  if range.lone_half() is some(end) {
-    odds = Odds.small(1, u64(2 * range.cell_count() - 1))
-    if decide(odds, edit pool, edit reader) { return double_of(end) }
-    range = range.without(end)
-  }
-
-  loop {
-    decreases reader.bits_to_go()
-    invariant not reader.has_failed
-    invariant every stream: List<Bool> {
-      if reader.is_reading(stream) {
-        (old reader).is_reading(stream)
-          and float_in_range(stream, before, lowest, highest)
-            == float_tries(stream, pool.state(reader), range.lowest, range.highest)
-      }
-    }
-
-    cell = range.first_cell() + below(range.cell_count(), edit pool, edit reader)
-    rank = narrow(cell, range.scale(), edit reader)
-
-    // The cell at the end that's nearer 0 may still stick out, if there are over 2^51 of them.
-    if range.has(rank) { return double_of(rank) }
-  }
 }
 
 proof fn digits_make_a_double(stream: [Bool], start: Int, zeros: Int, fraction: Int) {
