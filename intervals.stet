@@ -8,6 +8,12 @@ pub proof fn intervals_are_in_order(weights: [Int], earlier: Int, later: Int, de
   claim 0 <= start_of(weights, earlier, depth) <= start_of(weights, later, depth)
 }
 
+pub proof fn interval_has_its_length(weights: [Int], outcome: Int, depth: Int) {
+  require 0 <= outcome < weights.size, depth >= 0
+  claim start_of(weights, outcome + 1, depth)
+    == start_of(weights, outcome, depth) + weights[outcome] * (1 << depth)
+}
+
 // No outcome can hold a cell but the one that it starts in.
 pub proof fn only_one_can_hold(weights: [Int], outcome: Int, cell: Int, depth: Int) {
   require are_weights(weights), 0 <= outcome < weights.size, depth >= 0

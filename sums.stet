@@ -149,6 +149,13 @@ spec fn SumTree.sum_of(self, from: Int, to: Int) -> Int {
   @nodes[from..to].sum(node => node.value())
 }
 
+// Spans end at whole numbers, so a point is in the same one after it's rounded down.
+pub proof fn rounds_down(number: Int, divisor: Int, low: Int, high: Int) {
+  require number >= 0, divisor > 0
+  claim (low <= number / divisor) == (low * divisor <= number)
+  claim (number / divisor < high) == (number < high * divisor)
+}
+
 proof fn SumTree.children_have_the_same_sum(self, from: Int, to: Int) {
   require 1 <= from <= to <= 1 << @height
   decreases to

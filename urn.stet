@@ -1,17 +1,20 @@
 // An urn, and how its entries are picked.
 
 import big { Nat }
+import ./boundary { Boundary, Depth, nothing_is_rounded }
+import ./exact_walk { walk_exactly }
+import ./intervals { boundaries_place_cell }
 import ./model {
-  Drawn, DrawnList, State, after_wins, are_weights, choice, count_above_zero, raffle,
+  Drawn, DrawnList, State, after_wins, are_weights, choice, count_above_zero, end_cell, first_cell,
+  holder, raffle,
 }
 import ./nats { to_nats, values_of }
 import ./orders { is_selection }
 import ./pool { Pool }
 import ./reader { Reader }
 import ./source { Source }
-import ./spans { Placing, place_cell, walk_spans }
-import ./stream { width_is_size }
-import ./sums { SumTree }
+import ./stream { power_is_shift, width_is_size }
+import ./sums { Span, SumTree, rounds_down }
 import ./types { BadWeights, Dry, TooFewEntries }
 
 // Weights that can change between draws. It may be empty or all zero, and its entries keep their
@@ -204,10 +207,41 @@ internal fn Urn.pick<S: Source>(self, edit pool: Pool, edit reader: Reader<S>) -
   depth = pool.digits_to_draw((@size() - 1).bit_width())
   cell = pool.draw_digits(depth, edit reader)
   Placing { span, first, end } = place_cell(@sums, cell, depth)
-  if cell >= end { return walk_spans(@sums, span, cell, depth, edit reader) }
+  if cell >= end {
+    return walk_exactly(:in_tree(@sums, span), cell, depth, edit reader)
+  }
 
   pool.put_back(cell - first, end - first)
   span.index
+}
+
+// The span that a cell starts in. The cells from `first` up to but not `end` lie wholly within it.
+data Placing { span: Span, first: u64, end: u64 }
+
+fn place_cell(sums: SumTree, cell: u64, depth: Depth) -> Placing {
+  spec values = sums.values()
+
+  proved require are_weights(values), cell < 1 << depth
+  claim result.span.is_in(values) and result.span.covers(cell * values.sum(), 1 << depth)
+  claim holder(values, cell, depth)
+    == if cell < result.end { some(result.span.index) } else { none }
+  claim result.first == first_cell(values, result.span.index, depth)
+  claim result.end == end_cell(values, result.span.index, depth)
+  claim result.first <= cell and result.end <= 1 << depth
+
+  total = sums.total()
+  proof power_is_shift(depth)
+  span = sums.span_at(total.mul(Nat.from_u64(cell)).shr(depth))
+  proof rounds_down(cell * values.sum(), 1 << depth, span.start.value(), span.end.value())
+  lower = Boundary.of_big(span.start, total)
+  upper = Boundary.of_big(span.end, total)
+  proof {
+    nothing_is_rounded(lower, span.start.value(), total.value(), cell, depth)
+    nothing_is_rounded(upper, span.end.value(), total.value(), cell, depth)
+    boundaries_place_cell(values, span.index, lower, upper, cell, depth)
+  }
+
+  Placing { span, first: lower.first_cell_above(depth), end: upper.cells_below(depth) }
 }
 
 // The claims above are written in terms of these definitions.

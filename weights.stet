@@ -3,13 +3,14 @@
 
 import big { Nat, bit_size }
 import ./boundary { Boundary, Depth, kept_digits }
-import ./intervals { boundaries_place_cell, only_one_can_hold }
-import ./model { Drawn, Walked, are_weights, choice, holder, start_of, walk }
+import ./exact_walk { walk_exactly }
+import ./intervals { boundaries_place_cell }
+import ./model { Drawn, Walked, are_weights, choice, holder, walk }
 import ./nats { sum_of, to_nats, values_of }
 import ./pool { Pool }
 import ./reader { Reader }
 import ./source { Source }
-import ./stream { followed_by, power_is_shift, width_is_size }
+import ./stream { width_is_size }
 import ./types { BadWeights, Dry }
 
 // Weights that are ready to choose from. The table never changes, so samplers can share it.
@@ -208,69 +209,10 @@ internal fn walk_on<S: Source>(
     if cell < weights.boundaries[outcome + 1].cells_below(depth) { return outcome }
   }
 
+  // With fair bits, a draw gets this far less than once in 2^62 for each boundary.
   match weights.exact {
-    :small(small) => walk_exactly(to_nats(small), cell, edit reader)
-    :large(large) => walk_exactly(large, cell, edit reader)
-  }
-}
-
-// Finishes a draw that the kept digits didn't settle, by long division of the exact weights. With
-// fair bits, a draw gets here less than once in 2^62 for each boundary.
-fn walk_exactly<S: Source>(weights: [Nat], cell: u64, edit reader: Reader<S>) -> Size
-    fails Dry | S.Failure {
-  spec values = values_of(weights)
-  spec at = (old reader).bits_used()
-
-  proved require not reader.has_failed, are_weights(values), cell < 1 << kept_digits
-  claim fails == reader.has_failed
-  claim if succeeds { is_possible(values, result) }
-  claim every stream: List<Bool> {
-    if reader.is_reading(stream) {
-      (old reader).is_reading(stream)
-        and walk(stream, at, values, cell, kept_digits)
-          == if succeeds { Walked { answer: result, at: reader.bits_used() } } else { none }
-    }
-  }
-
-  // Lengths are scaled so that a cell is always `total` long. `gap` is the distance from the start
-  // of the cell to the end of the outcome's interval.
-  total = sum_of(weights).to_integer()
-  var outcome = 0, depth: Size = kept_digits
-  var gap = weights[0].shl(depth).to_integer().sub(total.mul_int(Int(cell)))
-  spec var long_cell: Int = cell
-  proof power_is_shift(depth)
-  loop {
-    invariant outcome < weights.size and not reader.has_failed
-    invariant 0 <= long_cell < 1 << depth
-    invariant start_of(values, outcome, depth) <= long_cell * values.sum()
-    invariant gap.value() == start_of(values, outcome + 1, depth) - long_cell * values.sum()
-    invariant every stream: List<Bool> {
-      if reader.is_reading(stream) {
-        (old reader).is_reading(stream)
-          and walk(stream, at, values, cell, kept_digits)
-            == walk(stream, reader.bits_used(), values, long_cell, depth)
-      }
-    }
-
-    proof power_is_shift(depth)
-    while gap.sign() <= 0 {
-      invariant outcome < weights.size
-      invariant start_of(values, outcome, depth) <= long_cell * values.sum()
-      invariant gap.value() == start_of(values, outcome + 1, depth) - long_cell * values.sum()
-
-      prove long_cell * values.sum() < start_of(values, values.size, depth)
-      outcome += 1
-      gap = gap.add(weights[outcome].shl(depth).to_integer())
-    }
-
-    proof only_one_can_hold(values, outcome, long_cell, depth)
-    if gap.compare(total) >= 0 { return outcome }
-
-    depth = Size.of(depth + 1) else panic("a draw can follow only 2^56 digits")
-    gap = gap.shl(1)
-    bit = reader.read_bits(1)
-    if bit == 1 { gap = gap.sub(total) }
-    spec long_cell = 2 * long_cell + bit
+    :small(small) => walk_exactly(:in_list(to_nats(small), 0), cell, kept_digits, edit reader)
+    :large(large) => walk_exactly(:in_list(large, 0), cell, kept_digits, edit reader)
   }
 }
 
