@@ -2,16 +2,15 @@
 
 import random
 import ./pool { pool_after }
-import ./tests/plain { OutOfBits, Plain, nat }
-import ./tests/script { ChunkSize, Script, bits_of, bits_of_words, playing }
+import ./tests/helpers {
+  Bigs, BitCount, Followed, Limbs, Whole, Wholes, big_with_a_one, bits_of_words,
+  following_a_boundary, nat, seeded_bits,
+}
+import ./tests/plain { OutOfBits, Plain }
+import ./tests/script { ChunkSize, Script, playing }
 
-type Whole = Int where it >= 0
-type Limbs = List<u64> where it.size <= 3
-type BitCount = Int where 0 <= it <= 64
 type Doublings = Int where 0 <= it <= 26
 type Finite = F64 where it.is_finite()
-type Wholes = List<Whole> where it.size <= 9
-type Bigs = List<Limbs> where it.size <= 5
 
 type Draw =
   | bits(BitCount)
@@ -76,10 +75,6 @@ fn ends(a: F64, b: F64) -> (F64, F64) {
 fn positive(limbs: [u64]) -> Nat { Nat.from_limbs(limbs).add(nat(1)) }
 fn with_a_one(shares: [Whole]) -> List<Int> { shares.map(share => Int(share)) + [1, 0] }
 
-fn big_with_a_one(shares: [Limbs]) -> List<Nat> {
-  [nat(1)] + shares.map(share => Nat.from_limbs(share))
-}
-
 // Expects the same answers and the same use of bits, and an error exactly when the bits run out.
 // From then on, every draw has to fail.
 fn expect_agreement(draws: [Draw], stream: [Bool], chunk_size: ChunkSize, earlier_draws: Size) {
@@ -103,7 +98,7 @@ test "it agrees with the plain version on fair bits, until they run out" (
   doublings: Doublings,
 ) {
   var generator = random.new(seed)
-  stream = bits_of_words(List.filled_by(30, _ => generator.next()))
+  stream = seeded_bits(edit generator, words: 30)
   expect_agreement(draws, stream[..generator.below(stream.size)], chunk_size, (1 << doublings) - 1)
 }
 
@@ -117,8 +112,6 @@ test "it agrees with the plain version on lopsided bits" (
   expect_agreement(draws, bits_of_words(words), chunk_size, (1 << doublings) - 1)
 }
 
-type Followed = Int where 0 <= it <= 260
-
 // Fair bits would all but never get past the digits that a table keeps, so these are made to.
 test "it agrees with the plain version on bits that follow a boundary" (
   shares: Bigs,
@@ -126,21 +119,13 @@ test "it agrees with the plain version on bits that follow a boundary" (
   followed: Followed,
   tail: u64,
 ) {
-  exact = big_with_a_one(shares)
-  var part = nat(0), total = nat(0)
-  for at, weight in exact {
-    if at < Int(pick) % exact.size { part = part.add(weight) }
-    total = total.add(weight)
-  }
-
-  digits = part.shl(followed).div_rem(total)?.quotient else panic("the total isn't zero")
-  stream = List.filled_by(followed, at => digits.has_bit(followed - 1 - at))
-  expect_agreement([:choose_big(shares), :below(6)], stream + bits_of_words([tail]), 64, 0)
+  stream = following_a_boundary(big_with_a_one(shares), pick, followed, tail)
+  expect_agreement([:choose_big(shares), :below(6)], stream, 64, 0)
 }
 
 test "it agrees with the plain version at the widest draws, with the full reserve" (seed: u64) {
   var generator = random.new(seed)
-  stream = bits_of_words(List.filled_by(12, _ => generator.next()))
+  stream = seeded_bits(edit generator, words: 12)
   widest: List<Draw> = [
     :below((1 << 39) - 1),
     :below((1 << 38) + 1),
@@ -194,7 +179,7 @@ test "it agrees with the plain version between any two awkward ends" {
   run = List.filled(each(0, 56, 130), each(false, true))
   for low in awkward_ends() {
     for high in awkward_ends().filter(end => end > low) {
-      stream = run + bits_of_words(List.filled_by(4, _ => generator.next()))
+      stream = run + seeded_bits(edit generator, words: 4)
       expect_agreement(
         [:float_between(low, high), :float_between(low, high), :below(6)],
         stream,

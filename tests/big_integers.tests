@@ -1,9 +1,8 @@
 import big { Nat }
 import fairdraw { ByteSource, Dry, Sampler }
 import random
-import ./script { bits_of, playing }
-
-type Limit = Int where it >= 1
+import ./helpers { Limit, bits_of }
+import ./script { playing }
 
 fn power_of_two(exponent: Size) -> Nat { Nat.from_u64(1).shl(exponent) }
 

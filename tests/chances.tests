@@ -2,12 +2,11 @@ import big { Nat }
 import fairdraw { ByteSource, Dry, Sampler, Weights }
 import random
 import ./census { census }
-import ./script { bits_of, playing }
+import ./helpers { bits_of, nat }
+import ./script { playing }
 
 data Fraction { numerator: Int, denominator: Int }
   where 0 <= numerator <= denominator, denominator >= 1
-
-fn nat(n: Int) -> Nat { Nat.from_u64(u64(n)) }
 
 test "an event has exactly its odds" {
   for denominator in 1..=20 {

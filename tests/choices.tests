@@ -2,12 +2,11 @@ import big { Nat }
 import fairdraw { Dry, Sampler, Weights }
 import random
 import ./census { census }
-import ./script { bits_of, playing }
+import ./helpers { bits_of, nat }
+import ./script { playing }
 
 type Weight = Int where 0 <= it <= 1000
 type SomeWeights = List<Weight> where it.size <= 12
-
-fn nat(n: u64) -> Nat { Nat.from_u64(n) }
 
 test "every outcome has exactly its share" (drawn: SomeWeights) {
   shares = drawn.map(weight => Int(weight)) + [3, 0]
@@ -73,7 +72,7 @@ test "scaling the weights doesn't change the draws" (drawn: SomeWeights, seed: u
   shares = drawn.map(weight => Int(weight)) + [1]
   factor = nat(3).pow(100)
   small = Weights.new(shares)
-  large = Weights.from_big(shares.map(share => nat(u64(share)).mul(factor)))
+  large = Weights.from_big(shares.map(share => nat(share).mul(factor)))
   var one = Sampler.new(random.new(seed)), other = Sampler.new(random.new(seed))
   for _ in 0..50 { expect one.choose(small) == other.choose(large) }
 }

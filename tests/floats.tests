@@ -1,8 +1,6 @@
 import fairdraw { Dry }
-import ./script { ChunkSize, bits_of, bits_of_words, playing }
-
-fn zeros(count: Size) -> List<Bool> { List.filled(count, false) }
-fn ones(count: Size) -> List<Bool> { List.filled(count, true) }
+import ./helpers { bits_of, bits_of_words, ones, zeros }
+import ./script { ChunkSize, playing }
 
 // Adds up the digits' place values. It's exact for digits that fit in a double.
 fn binary_fraction(digits: [Bool]) -> F64 {

@@ -1,9 +1,8 @@
 import fairdraw { ByteSource, Dry, Sampler }
 import random
 import ./census { census }
-import ./script { bits_of, bits_of_words, playing }
-
-type Limit = Int where it >= 1
+import ./helpers { Limit, bits_of, bits_of_words }
+import ./script { playing }
 
 test "every integer below a limit has exactly its share" {
   limit = each(1..=40)

@@ -5,8 +5,8 @@ import fairdraw { BadWeights, ByteSource, Dry, Sampler, TooFewEntries, Urn }
 import random { Rng }
 import sim
 import tasks
-import ./helpers { on_bytes }
-import ./plain { nat }
+import ./helpers { nat }
+import ./script { on_bytes }
 
 fn panics(draw: concurrent fn(edit Sampler<Rng>) fails Dry | BadWeights | TooFewEntries) -> Bool {
   sim.allow_panics(1)

@@ -2,6 +2,7 @@
 // time, keeps every number as a Nat, and calls none of the package's code.
 
 import big { Integer, Nat }
+import ./helpers { nat }
 
 pub data OutOfBits {}
 
@@ -10,8 +11,6 @@ pub type Plain { stream: List<Bool>, pub readonly used: Size, value: Nat, range:
 pub fn Plain.new(take stream: List<Bool>, draws: Size) -> Plain {
   Plain { stream, used: 0, value: nat(0), range: nat(1), draws }
 }
-
-pub fn nat(n: Int) -> Nat { Nat.from_u64(u64(n)) }
 
 fn is_less(a: Nat, b: Nat) -> Bool { a.compare(b) < 0 }
 fn minus(a: Nat, b: Nat) -> Nat { a.checked_sub(b) else panic("it isn't negative") }

@@ -3,18 +3,16 @@
 import fairdraw { ByteSource, Dry, Sampler }
 import random
 import ./census { census }
-import ./script { ChunkSize, bits_of, bits_of_words, playing }
+import ./helpers { bits_of, bits_of_words, eight_bytes, ones, seeded_bits, zeros }
+import ./script { ChunkSize, on_bytes, playing }
 
 const tiniest = F64.from_bits(1)
-
-fn zeros(count: Size) -> List<Bool> { List.filled(count, false) }
-fn ones(count: Size) -> List<Bool> { List.filled(count, true) }
 
 fn next_up(number: F64) -> F64 { number.nextafter(F64.infinity()) }
 fn next_down(number: F64) -> F64 { number.nextafter(-F64.infinity()) }
 
 test "from 0 or -0 to 1, eight known bytes give a known float" {
-  var sampler = Sampler.new(ByteSource.new([0x9a, 0xbc, 0xde, 0xf0, 0x12, 0x34, 0x56, 0x78]))
+  var sampler = on_bytes(eight_bytes)
   expect sampler.float_between(each(0.0, -0.0), 1.0) == 0.6044444404708014
   expect sampler.bits_used() == 53
 }
@@ -62,7 +60,7 @@ test "equal bands of a range get equal shares" {
 
 test "the draws are the same, whether the source gives one bit at a time or 64" {
   var generator = random.new(3)
-  stream = bits_of_words(List.filled_by(25, _ => generator.next()))
+  stream = seeded_bits(edit generator, words: 25)
   var by_bits = playing(stream, 1), by_words = playing(stream, 64)
   for _ in 0..10 {
     expect by_bits.float_between(0.5, 2.0) == by_words.float_between(0.5, 2.0)

@@ -1,7 +1,8 @@
 import big { Nat }
 import fairdraw { ByteSource, Dry, Sampler, Urn, Weights }
 import random
-import ./helpers { eight_bytes, on_bytes }
+import ./helpers { eight_bytes }
+import ./script { on_bytes }
 
 // People keep seeds and files of bits, so a change that alters these draws would break their runs.
 test "the same bits give the draws that they always have" {

@@ -1,6 +1,6 @@
-// A source for tests, which plays back the bits that it's given.
+// Samplers for tests, which play back the bits that they're given.
 
-import fairdraw { Chunk, Sampler, Source }
+import fairdraw { ByteSource, Chunk, Sampler, Source }
 
 pub type ChunkSize = Int where 1 <= it <= 64
 
@@ -27,10 +27,4 @@ pub fn playing(bits: [Bool], chunk_size: ChunkSize = 64) -> Sampler<Script> {
   Sampler.new(Script.new(bits, chunk_size))
 }
 
-// Reads bits that are written like "0110".
-pub fn bits_of(digits: Str) -> List<Bool> { digits.bytes.map(digit => digit == '1') }
-
-// Returns the bits of some words, with each word's highest bit first.
-pub fn bits_of_words(words: [u64]) -> List<Bool> {
-  words.flat_map(word => bits_of(word.to_radix(2, 64)))
-}
+pub fn on_bytes(bytes: [u8]) -> Sampler<ByteSource> { Sampler.new(ByteSource.new(copy bytes)) }

@@ -2,8 +2,8 @@ import big { Nat }
 import fairdraw { ByteSource, Dry, Sampler, Source }
 import random
 import ./census { census }
-import ./plain { nat }
-import ./script { bits_of, playing }
+import ./helpers { bits_of, nat }
+import ./script { playing }
 
 type Few = Int where 0 <= it <= 70
 

@@ -1,9 +1,8 @@
 import big { Nat }
 import fairdraw { ByteSource, Chunk, Dry, Sampler, Source, Urn, Weights }
 import random
-import ./script { ChunkSize, bits_of, bits_of_words, playing }
-
-type BitCount = Int where 0 <= it <= 64
+import ./helpers { BitCount, bits_of, bits_of_words }
+import ./script { ChunkSize, playing }
 
 test "bits come out in order, however the source cuts them up" (
   words: List<u64>,

@@ -2,16 +2,11 @@ import big { Nat }
 import fairdraw { ByteSource, Dry, Sampler, TooFewEntries, Urn, Weights }
 import random
 import ./census { census }
-import ./plain { nat }
-import ./script { Script, bits_of_words, playing }
-
-type Whole = Int where it >= 0
-type Wholes = List<Whole> where it.size <= 9
-type Limbs = List<u64> where it.size <= 3
-
-fn on_eight_bytes() -> Sampler<ByteSource> {
-  Sampler.new(ByteSource.new([0x9a, 0xbc, 0xde, 0xf0, 0x12, 0x34, 0x56, 0x78]))
+import ./helpers {
+  Bigs, Followed, Limbs, Wholes, big_with_a_one, bits_of_words, eight_bytes, following_a_boundary,
+  nat, seeded_bits, total_of,
 }
+import ./script { Script, on_bytes, playing }
 
 fn weights_of(urn: Urn) -> List<Nat> { List.filled_by(urn.size(), at => urn.weight(at)) }
 
@@ -49,15 +44,9 @@ fn change(edit urn: Urn, edit weights: List<Nat>, step: Step) {
   }
 }
 
-fn sum_of(weights: [Nat]) -> Nat {
-  var sum = nat(0)
-  for weight in weights { sum = sum.add(weight) }
-  sum
-}
-
 fn expect_to_hold(urn: Urn, weights: [Nat]) {
   expect weights_of(urn) == weights
-  expect urn.total() == sum_of(weights)
+  expect urn.total() == total_of(weights)
   expect urn.count_above_zero() == weights.count(weight => weight != nat(0))
 }
 
@@ -77,7 +66,7 @@ test "an urn may be empty or all zero, but a negative weight is refused" {
 }
 
 test "an urn's sum can outgrow a word between draws, and shrink again" {
-  var urn = Urn.new([]), sampler = on_eight_bytes()
+  var urn = Urn.new([]), sampler = on_bytes(eight_bytes)
   for _ in 0..3 { urn.add(1) }
   expect sampler.draw(urn) == 1 and sampler.bits_used() == 3
 
@@ -94,7 +83,7 @@ test "an urn's sum can outgrow a word between draws, and shrink again" {
 
 test "an urn with no weight above zero fails, takes no bits and leaves the sampler usable" {
   urn = each(Urn.new([]), Urn.new([0, 0, 0]))
-  var sampler = on_eight_bytes()
+  var sampler = on_bytes(eight_bytes)
   expect sampler.draw(urn) fails TooFewEntries { asked: 1, above_zero: 0 }
   expect sampler.bits(8) == 0x9a
 }
@@ -138,15 +127,12 @@ fn expect_same_draws(stream: [Bool], steps: [Step]) {
 
 test "on fair bits, each draw is a new table's choice" (steps: Steps, seed: u64) {
   var generator = random.new(seed)
-  expect_same_draws(bits_of_words(List.filled_by(10, _ => generator.next())), steps)
+  expect_same_draws(seeded_bits(edit generator, words: 10), steps)
 }
 
 test "on lopsided bits, each draw is a new table's choice" (steps: Steps, words: List<u64>) {
   expect_same_draws(bits_of_words(words), steps)
 }
-
-type Bigs = List<Limbs> where it.size <= 9
-type Followed = Int where 0 <= it <= 260
 
 test "on bits that follow a boundary, a draw is a new table's choice" (
   shares: Bigs,
@@ -154,11 +140,8 @@ test "on bits that follow a boundary, a draw is a new table's choice" (
   followed: Followed,
   tail: u64,
 ) {
-  weights = [nat(1)] + shares.map(share => Nat.from_limbs(share))
-  part = sum_of(weights[..pick % weights.size])
-  digits = part.shl(followed).div_rem(sum_of(weights))?.quotient else panic("the total isn't zero")
-  stream = List.filled_by(followed, at => digits.has_bit(followed - 1 - at))
-  var twins = Twins.new(stream + bits_of_words([tail]))
+  weights = big_with_a_one(shares)
+  var twins = Twins.new(following_a_boundary(weights, pick, followed, tail))
   _ = twins.expect_same_draw(Urn.from_big(weights), weights)
 }
 
@@ -173,7 +156,7 @@ test "in a long run, each draw is a new table's choice" {
 }
 
 test "winners leave the urn, until there are too few" {
-  var urn = Urn.new([5, 0, 3, 2, 4]), sampler = on_eight_bytes()
+  var urn = Urn.new([5, 0, 3, 2, 4]), sampler = on_bytes(eight_bytes)
   expect sampler.draw_winners(edit urn, 3) == [3, 0, 4] and sampler.bits_used() == 16
   expect_to_hold(urn, [0, 0, 3, 0, 0].map(nat))
 
@@ -216,7 +199,7 @@ test "a raffle is one that's run by hand, or else runs dry where that does and c
 ) {
   var generator = random.new(seed), urn = Urn.new([]), weights = List<Nat>()
   for step in steps { change(edit urn, edit weights, step) }
-  stream = bits_of_words(List.filled_by(3, _ => generator.next()))
+  stream = seeded_bits(edit generator, words: 3)
   count = generator.below(urn.count_above_zero() + 1)
 
   var twins = Twins.new(stream[..generator.below(stream.size)])
