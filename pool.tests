@@ -3,13 +3,13 @@
 // design.
 
 import ./odds { decide }
+import ./tests/census { try_every_string }
 import ./tests/script { Script }
 import ./weights { Weights, pick }
 
 // Of the `cases` equally likely cases, how many gave each answer and left each (value, range).
 data Tally { cases: Int, counts: Map<(Int, u64, u64), Int> }
 
-// As in tests/census.tests, a string that settles the draw stands for all of its continuations.
 fn tally(
   range: u64,
   reserve: Reserve,
@@ -18,17 +18,12 @@ fn tally(
 ) -> Tally {
   var counts = Map<(Int, u64, u64), Int>()
   for value in 0..range {
-    var prefixes: List<List<Bool>> = [[]]
-    while prefixes.pop() is some(prefix) {
+    try_every_string(depth, (prefix, strings) => {
       var pool = Pool { value, range, draws: (1 << reserve) / 2 }
       var reader = Reader.new(Script.new(prefix))
-      answer = draw(edit pool, edit reader) catch _ {
-        if prefix.size < depth { prefixes.extend([prefix + [false], prefix + [true]]) }
-        continue
-      }
-
-      counts.get_or_insert((answer, pool.value, pool.range), 0) += 1 << (depth - prefix.size)
-    }
+      answer = draw(edit pool, edit reader)
+      counts.get_or_insert((answer, pool.value, pool.range), 0) += strings
+    })
   }
 
   Tally { cases: Int(range) << depth, counts }

@@ -6,25 +6,30 @@ import ./script { Script, playing }
 // Of the 2^depth strings of `depth` bits, how many gave each outcome.
 pub data Census { depth: Int, counts: List<Int> }
 
-// `draw` returns an outcome below `outcomes`. A string that settles it stands for all of its
-// continuations, so only the unsettled ones are made longer.
+// `draw` returns an outcome below `outcomes`.
 pub fn census(
   outcomes: Size,
   depth: Int,
   draw: fn(edit Sampler<Script>) -> Int fails Dry,
 ) -> Census {
-  var counts = List.filled(outcomes, 0), prefixes: List<List<Bool>> = [[]]
-  while prefixes.pop() is some(prefix) {
+  var counts = List.filled(outcomes, 0)
+  try_every_string(depth, (prefix, strings) => {
     var sampler = playing(prefix)
-    outcome = draw(edit sampler) catch _ {
-      if prefix.size < depth { prefixes.extend([prefix + [false], prefix + [true]]) }
-      continue
-    }
-
-    counts[outcome] += 1 << (depth - prefix.size)
-  }
+    counts[draw(edit sampler)] += strings
+  })
 
   Census { depth, counts }
+}
+
+// Gives `attempt` the start of a string, and how many strings of `depth` bits start that way. One
+// that settles a draw stands for them all, so only those that run dry are made longer.
+pub fn try_every_string(depth: Int, attempt: fn([Bool], Int) fails Dry) {
+  var prefixes: List<List<Bool>> = [[]]
+  while prefixes.pop() is some(prefix) {
+    attempt(prefix, 1 << (depth - prefix.size)) catch _ {
+      if prefix.size < depth { prefixes.extend([prefix + [false], prefix + [true]]) }
+    }
+  }
 }
 
 // Whether no outcome has more than its share of all the strings. Every string settles in the end,
