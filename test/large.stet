@@ -1,7 +1,7 @@
 // Runs each kind of draw at a large size, in a built program. It panics if an answer is wrong.
 
 import big { Nat }
-import fairdraw { ByteSource, Sampler, Urn, Weights }
+import fairdraw { BadWeights, ByteSource, Dry, Sampler, TooFewEntries, Urn, Weights }
 import random
 
 fn confirm<E>(what: Str, holds: fn() -> Bool fails E) fails E {
@@ -59,16 +59,6 @@ fn widest_range_is_even_at_every_scale() -> Bool {
   is_near(odd, 1 << 22) and every at, count in counts { is_near(count, 1 << (22 - at / 2)) }
 }
 
-// Each try narrows down to 0, which is just outside the range.
-fn endless_tries_run_dry() -> Bool {
-  var sampler = Sampler.new(ByteSource.new(List.filled(1_000_000, u8(0))))
-  _ = sampler.float_between(F64.from_bits(1), F64.max_value()) catch _ {
-    return sampler.bits_used() == 8_000_000
-  }
-
-  false
-}
-
 // That's four standard deviations or more.
 fn is_near(count: Int, expected: Int) -> Bool { (count - expected).pow(2) < 16 * expected }
 
@@ -124,16 +114,21 @@ fn first_choices_are_quick(shares: [Int]) -> Bool {
 }
 
 // Only a stream of 100,000 ones leads to the last weight.
-fn tiny_weight_beside_a_huge_one_is_reached() -> Bool {
+fn reaches_a_tiny_weight<E>(pick: fn(edit Sampler<ByteSource>, List<Nat>) -> Size fails E) -> Bool
+    fails E {
   huge = nat(1).shl(100_000).checked_sub(nat(10_000)) else panic("it's larger")
-  weights = Weights.from_big([huge] + List.filled(10_000, nat(1)))
   var sampler = Sampler.new(ByteSource.new(List.filled(12_500, u8(0xff))))
-  sampler.choose(weights) == 10_000 and sampler.bits_used() == 100_000
+  pick(edit sampler, [huge] + List.filled(10_000, nat(1))) == 10_000
+    and sampler.bits_used() == 100_000
 }
 
-fn endless_tie_runs_dry() -> Bool {
-  var sampler = Sampler.new(ByteSource.new(List.filled(1_000_000, u8(0x55))))
-  _ = sampler.chance(1, 3) catch _ { return sampler.bits_used() == 8_000_000 }
+// Whether a draw that one repeated byte never settles reads them all, and then fails.
+fn megabyte_runs_dry(
+  byte: u8,
+  draw: fn(edit Sampler<ByteSource>) fails BadWeights | Dry | TooFewEntries,
+) -> Bool {
+  var sampler = Sampler.new(ByteSource.new(List.filled(1_000_000, byte)))
+  draw(edit sampler) catch Dry(_) { return sampler.bits_used() == 8_000_000 }
   false
 }
 
@@ -185,19 +180,6 @@ fn urn_grows_and_empties() -> Bool {
   sampler.draw_winners(edit urn, 1_000_000).sorted() == numbers(1_000_000) and urn.total().is_zero()
 }
 
-fn urn_reaches_a_tiny_weight() -> Bool {
-  huge = nat(1).shl(100_000).checked_sub(nat(10_000)) else panic("it's larger")
-  urn = Urn.from_big([huge] + List.filled(10_000, nat(1)))
-  var sampler = Sampler.new(ByteSource.new(List.filled(12_500, u8(0xff))))
-  sampler.draw(urn) == 10_000 and sampler.bits_used() == 100_000
-}
-
-fn endless_tie_in_an_urn_runs_dry() -> Bool {
-  var sampler = Sampler.new(ByteSource.new(List.filled(1_000_000, u8(0x55))))
-  _ = sampler.draw(Urn.new([1, 2])) catch _ { return sampler.bits_used() == 8_000_000 }
-  false
-}
-
 fn numbers(count: Size) -> List<Int> { List.filled_by(count, at => at) }
 
 fn long_shuffle_is_a_full_deal() -> Bool {
@@ -218,7 +200,12 @@ fn main() {
   confirm("ten million choices from one seed", long_run_of_choices_is_as_it_was)
   confirm("eight million floats", floats_are_even_at_every_scale)
   confirm("eight million floats from the widest range", widest_range_is_even_at_every_scale)
-  confirm("a megabyte that keeps missing a range", endless_tries_run_dry)
+  confirm("a megabyte that keeps missing a range", () => {
+    // Each try halves its cell down to 0, which is just outside the range.
+    (low, high) = (F64.from_bits(1), F64.max_value())
+    megabyte_runs_dry(0, (edit sampler) => _ = sampler.float_between(low, high))
+  })
+
   confirm("a limit of 100 million bits", huge_limit_takes_its_own_length)
   confirm("odds of 100 million bits", huge_odds_take_a_few_bits)
   confirm("a million weights of 950 bits", million_weights_keep_their_shares)
@@ -230,13 +217,25 @@ fn main() {
     "first choices across a million zero weights",
     () => first_choices_are_quick([1] + List.filled(1_000_000, 0) + [2]),
   )
-  confirm("a weight of one in 2^100000", tiny_weight_beside_a_huge_one_is_reached)
-  confirm("a megabyte that follows the digits of 1/3", endless_tie_runs_dry)
+  confirm("a weight of one in 2^100000", () => {
+    reaches_a_tiny_weight((edit sampler, weights) => sampler.choose(Weights.from_big(weights)))
+  })
+
+  confirm("a megabyte that follows the digits of 1/3", () => {
+    megabyte_runs_dry(0x55, (edit sampler) => _ = sampler.chance(1, 3))
+  })
+
   confirm("100,000 winners from a million entrants", large_raffle_is_quick_and_replays)
   confirm("changes and draws in an urn of a million", changes_and_draws_are_quick)
   confirm("a million entrants who are added, and all win", urn_grows_and_empties)
-  confirm("an urn's weight of one in 2^100000", urn_reaches_a_tiny_weight)
-  confirm("a megabyte that follows an urn's boundary", endless_tie_in_an_urn_runs_dry)
+  confirm("an urn's weight of one in 2^100000", () => {
+    reaches_a_tiny_weight((edit sampler, weights) => sampler.draw(Urn.from_big(weights)))
+  })
+
+  confirm("a megabyte that follows an urn's boundary", () => {
+    megabyte_runs_dry(0x55, (edit sampler) => _ = sampler.draw(Urn.new([1, 2])))
+  })
+
   confirm("a shuffle and a deal of three million", long_shuffle_is_a_full_deal)
   confirm("long deals below 10^18 and 10^100", long_deals_have_no_repeats)
 }
