@@ -24,14 +24,6 @@ if grep '^Proved' report; then
 fi
 
 # That holds even if it has an index that the claims would settle.
-cat > src/main.stet <<'END'
-import me/fairdraw { ByteSource, Sampler }
-
-fn main() {
-  var sampler = Sampler.new(ByteSource.new(Random.bytes(64)))
-  Console.print(["ann", "bob", "cy"][sampler.below(3)])
-}
-END
-
+cp "$importers/no_proofs.stet" src/main.stet
 stet prove
 stet release
