@@ -1,7 +1,7 @@
 # The scripts that try the package as a user would read this in. It isn't a test by itself.
 
 package=$PWD
-importers=$package/test/importers
+importers=$package/importers
 scratch=$(mktemp -d)
 trap 'rm -rf "$scratch"' EXIT
 
