@@ -3,7 +3,7 @@
 // range's widest gap, picks one, and halves it by each bit until it's a gap. It's all done in
 // integers, so nothing is rounded and no width overflows.
 
-import ./model { Walked, cell_holding, gap_number, is_gap, narrowed }
+import ./model { Walked, cell_holding, gap_number, halved, is_gap }
 import ./reader { Reader }
 import ./source { Source }
 import ./stream { followed_by, follows_in_two }
@@ -75,7 +75,7 @@ pub inline fn Doubles.without(self, end: Rank) -> Doubles {
 }
 
 // Halves a cell by each of the next bits until it's one double's gap, and returns that double.
-internal inline fn narrow<S: Source>(
+internal inline fn halve_to_gap<S: Source>(
   start: Cell,
   start_scale: Scale,
   edit reader: Reader<S>,
@@ -95,7 +95,7 @@ internal inline fn narrow<S: Source>(
   claim every stream: List<Bool> {
     if reader.is_reading(stream) {
       (old reader).is_reading(stream)
-        and narrowed(stream, (old reader).bits_used(), start, start_scale)
+        and halved(stream, (old reader).bits_used(), start, start_scale)
           == if succeeds { Walked { answer: result, at: reader.bits_used() } } else { none }
     }
   }
@@ -110,8 +110,8 @@ internal inline fn narrow<S: Source>(
     invariant every stream: List<Bool> {
       if reader.is_reading(stream) {
         (old reader).is_reading(stream)
-          and narrowed(stream, (old reader).bits_used(), start, start_scale)
-            == narrowed(stream, reader.bits_used(), cell, scale)
+          and halved(stream, (old reader).bits_used(), start, start_scale)
+            == halved(stream, reader.bits_used(), cell, scale)
       }
     }
 
@@ -119,8 +119,8 @@ internal inline fn narrow<S: Source>(
     count = min(digits_missing(cell), scale)
     if count == 0 { return rank_at(cell, scale) }
     prove every stream: List<Bool> {
-      narrowed(stream, reader.bits_used(), cell, scale)
-        == narrowed_after(stream, reader.bits_used(), cell, scale, count)
+      halved(stream, reader.bits_used(), cell, scale)
+        == halved_after(stream, reader.bits_used(), cell, scale, count)
     } by {
       bits_are_needed(stream, reader.bits_used(), cell, scale, count)
     }
@@ -133,14 +133,14 @@ internal inline fn narrow<S: Source>(
 // Returns how many more digits a cell's number needs to have as many as a normal double.
 inline fn digits_missing(cell: Cell) -> Int {
   claim 0 <= result <= 53 and (result == 0) == is_gap(cell, 1)
-  claim every count in 0..=result { has_room(cell, count) }
+  claim every count in 0..=result { can_take_digits(cell, count) }
 
   fraction_bits + 1 - mirrored(cell).bit_width()
 }
 
 // Cuts a cell into 2^count parts, and returns one of them.
 inline fn part_of(cell: Cell, count: Int, part: u64) -> Cell {
-  proved require has_room(cell, count), part < 1 << count
+  proved require can_take_digits(cell, count), part < 1 << count
   claim result == cell * (1 << count) + part
 
   cell * (1 << count) + Int(part)
@@ -186,7 +186,7 @@ inline fn rank_at(cell: Cell, scale: Scale) -> Rank {
 }
 
 // Whether a cell's number can take `count` more digits.
-spec fn has_room(cell: Int, count: Int) -> Bool {
+spec fn can_take_digits(cell: Int, count: Int) -> Bool {
   0 <= count <= 53 and -(1 << (53 - count)) <= cell < 1 << (53 - count)
 }
 
@@ -198,15 +198,15 @@ proof fn halving_is_a_shift(rank: Int, scale: Int) {
   if scale > model.gap_scale(rank) { halving_is_a_shift(rank, scale - 1) }
 }
 
-spec fn narrowed_after(stream: [Bool], at: Int, cell: Int, scale: Int, count: Int) -> Walked? {
+spec fn halved_after(stream: [Bool], at: Int, cell: Int, scale: Int, count: Int) -> Walked? {
   if at + count > stream.size { return none }
-  narrowed(stream, at + count, followed_by(cell, stream, at, count), scale - count)
+  halved(stream, at + count, followed_by(cell, stream, at, count), scale - count)
 }
 
 proof fn bits_are_needed(stream: [Bool], at: Int, cell: Int, scale: Int, count: Int) {
-  require 1 <= count <= scale, has_room(cell, count)
+  require 1 <= count <= scale, can_take_digits(cell, count)
   decreases count
-  claim narrowed(stream, at, cell, scale) == narrowed_after(stream, at, cell, scale, count)
+  claim halved(stream, at, cell, scale) == halved_after(stream, at, cell, scale, count)
 
   if count > 1 {
     bits_are_needed(stream, at + 1, followed_by(cell, stream, at, 1), scale - 1, count - 1)

@@ -61,14 +61,15 @@ internal fn walk_exactly<S: Source>(
 // always `total` long. `distance` is from its start to the outcome's end, and stays short however
 // many digits are read. So only the proofs need the cell's own number.
 type Cursor {
-  cell: ProofOnly<Cell>,
+  cell: ProofOnly<DeepCell>,
   depth: Size,
   outcome: Outcome,
   distance: Integer,
   total: Integer,
 }
 
-spec data Cell { number: Int }
+// Its number has a digit for each one that has been read, so it may not fit in any word.
+spec data DeepCell { number: Int }
 
 fn Cursor.new(take outcome: Outcome, cell: u64, depth: Depth) -> Cursor {
   spec weights = (old outcome).weights()
@@ -80,7 +81,7 @@ fn Cursor.new(take outcome: Outcome, cell: u64, depth: Depth) -> Cursor {
   total = outcome.total().to_integer()
   var distance = outcome.end(depth).to_integer().sub(total.mul_int(Int(cell)))
   if distance.sign() <= 0 { outcome.move_on(edit distance, depth) }
-  Cursor { cell: proof_only(Cell { number: cell }), depth, outcome, distance, total }
+  Cursor { cell: proof_only(DeepCell { number: cell }), depth, outcome, distance, total }
 }
 
 // Goes to the half of the cell that the next digit picks.
@@ -91,7 +92,7 @@ fn Cursor.halve(edit self, bit: u64) {
 
   proof halves_cell(@outcome.weights(), @outcome.number(), @cell.number, bit, @depth)
   @depth = Size.of(@depth + 1) else panic("a draw can follow only 2^56 digits")
-  @cell = proof_only(Cell { number: 2 * @cell.number + bit })
+  @cell = proof_only(DeepCell { number: 2 * @cell.number + bit })
   @distance = @distance.shl(1)
   if bit == 1 { @distance = @distance.sub(@total) }
   if @distance.sign() <= 0 { @outcome.move_on(edit @distance, @depth) }

@@ -4,7 +4,7 @@ pub module
 
 import big { Nat }
 import ./deals { dealt_by, dealt_by_big, draw_partners }
-import ./doubles { Doubles, double_of, narrow }
+import ./doubles { Doubles, double_of, halve_to_gap }
 import ./floats
 import ./integers { below_narrow, below_wide, is_narrow }
 import ./model {
@@ -241,7 +241,7 @@ pub fn Sampler.float_between(edit self, low: F64, high: F64) -> F64 fails Dry | 
     }
 
     cell = range.first_cell() + @below(range.cell_count())
-    rank = narrow(cell, range.scale(), edit @reader)
+    rank = halve_to_gap(cell, range.scale(), edit @reader)
 
     // The cell at the end that's nearer 0 may still stick out, if there are over 2^51 of them.
     if range.has(rank) { return double_of(rank) }

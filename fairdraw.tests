@@ -1,4 +1,5 @@
-// Compares the sampler with the plain version, on mixtures of every kind of draw.
+// Compares the sampler with the plain version, on mixtures of bits, integers, events, choices and
+// floats. tests/shuffles.tests and tests/urns.tests compare the other draws with these.
 
 import random
 import ./pool { pool_after }

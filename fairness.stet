@@ -9,9 +9,9 @@ import big { bit_size }
 import ./intervals { held_cells_are_a_run, holder_holds, intervals_are_in_order }
 import ./model {
   Drawn, State, Walked, are_partners, are_weights, bits_to_add, cell_count, cell_holding, choice,
-  end_cell, first_cell, first_depth, float_in_range, from_pool, gap_number, gap_scale, high_limit,
-  holder, holds, in_tiniest_units, is_gap, is_gap_above, is_short_of_a_double, lone_half, low_width,
-  narrowed, rank_of, shuffled, start_of, tries, walk, widest_scale,
+  end_cell, first_cell, first_depth, float_in_range, from_pool, gap_number, gap_scale, halved,
+  high_limit, holder, holds, in_tiniest_units, is_gap, is_gap_above, is_short_of_a_double,
+  lone_half, low_width, rank_of, shuffled, start_of, tries, walk, widest_scale,
 }
 import ./orders {
   is_selection, later_swaps_keep_the_start, partners_for, partners_go_on, swaps_lose_nothing,
@@ -227,7 +227,7 @@ pub proof fn one_try_for_each_double(
 
   claim depth >= 0 and gap_above(rank) * (1 << depth) == 1 << scale
   claim 0 <= its_cell - first < cell_count(lowest, highest) and 0 <= its_bits < 1 << depth
-  claim (narrowed(stream, at, first + picked, scale) is some(walked) and walked.answer == rank)
+  claim (halved(stream, at, first + picked, scale) is some(walked) and walked.answer == rank)
     == (first + picked == its_cell
       and at + depth <= stream.size
       and number_at(stream, at, depth) == its_bits)
@@ -236,7 +236,7 @@ pub proof fn one_try_for_each_double(
   cells_are_in_order(lowest, rank, scale)
   cells_are_in_order(rank, highest, scale)
   cell_holds_the_gap(rank, scale)
-  narrowing_follows_the_digits(stream, at, first + picked, scale, rank)
+  halving_follows_the_digits(stream, at, first + picked, scale, rank)
   one_way_to_split(first + picked, number_at(stream, at, depth), its_cell, its_bits, 1 << depth)
 }
 
@@ -275,7 +275,7 @@ pub proof fn from_0_to_1_is_a_float(stream: [Bool], state: State, number: F64, e
   if 0.0 <= number < 1.0 and is_gap_above(number.bits(), stream, state.at, end) {
     digits_are_the_gaps(stream, state.at, number.bits(), end)
     number_splits(stream, state.at, 53, end - state.at - 53)
-    narrowing_follows_the_digits(
+    halving_follows_the_digits(
       stream,
       state.at + 53,
       number_at(stream, state.at, 53),
@@ -386,7 +386,7 @@ proof fn one_way_to_split(high: Int, low: Int, other_high: Int, other_low: Int, 
     == (high == other_high and low == other_low)
 }
 
-proof fn narrowing_follows_the_digits(stream: [Bool], at: Int, cell: Int, scale: Int, rank: Int) {
+proof fn halving_follows_the_digits(stream: [Bool], at: Int, cell: Int, scale: Int, rank: Int) {
   spec depth = scale - gap_scale(rank)
 
   require -(1 << 53) <= cell < 1 << 53, scale >= 0, at <= stream.size
@@ -395,14 +395,14 @@ proof fn narrowing_follows_the_digits(stream: [Bool], at: Int, cell: Int, scale:
   claim if depth >= 0
       and at + depth <= stream.size
       and followed_by(cell, stream, at, depth) == gap_number(rank) {
-    narrowed(stream, at, cell, scale) == Walked { answer: rank, at: at + depth }
+    halved(stream, at, cell, scale) == Walked { answer: rank, at: at + depth }
   } else {
-    not (narrowed(stream, at, cell, scale) is some(walked) and walked.answer == rank)
+    not (halved(stream, at, cell, scale) is some(walked) and walked.answer == rank)
   }
 
   if depth > 0 { follows_in_two(cell, stream, at, 1, depth - 1) }
   if not is_gap(cell, scale) and at < stream.size {
-    narrowing_follows_the_digits(stream, at + 1, followed_by(cell, stream, at, 1), scale - 1, rank)
+    halving_follows_the_digits(stream, at + 1, followed_by(cell, stream, at, 1), scale - 1, rank)
   }
 }
 
@@ -433,7 +433,7 @@ proof fn too_few_digits(stream: [Bool], at: Int, cell: Int, scale: Int) {
   require 0 <= unread < scale, cell >= 0, followed_by(cell, stream, at, unread) < 1 << 52
   decreases scale
 
-  claim narrowed(stream, at, cell, scale) is none
+  claim halved(stream, at, cell, scale) is none
 
   if unread > 0 {
     follows_in_two(cell, stream, at, 1, unread - 1)

@@ -210,7 +210,8 @@ pub spec fn lone_half(lowest: Int, highest: Int) -> Int? {
   none
 }
 
-// Draws a cell and narrows it, until that gives a double of the range. A whole cell always is one.
+// Draws a cell and halves it down to a gap, until that's one of the range's. A whole cell always
+// is.
 pub spec fn float_tries(stream: [Bool], state: State, lowest: Int, highest: Int) -> Drawn? {
   require lowest <= highest
   decreases max(stream.size - state.at, 0)
@@ -218,7 +219,7 @@ pub spec fn float_tries(stream: [Bool], state: State, lowest: Int, highest: Int)
   scale = widest_scale(lowest, highest)
   Drawn { answer, after } = try integer(stream, state, cell_count(lowest, highest))
   cell = cell_holding(lowest, scale) + answer
-  Walked { answer: rank, at } = try narrowed(stream, after.at, cell, scale)
+  Walked { answer: rank, at } = try halved(stream, after.at, cell, scale)
   if is_gap(cell, scale) or lowest <= rank <= highest {
     return Drawn { answer: rank, after: State { ..after, at } }
   }
@@ -227,7 +228,7 @@ pub spec fn float_tries(stream: [Bool], state: State, lowest: Int, highest: Int)
 }
 
 // Halves a cell by each of the next bits until it's a gap, and gives the rank of that gap's double.
-pub spec fn narrowed(stream: [Bool], at: Int, cell: Int, scale: Int) -> Walked? {
+pub spec fn halved(stream: [Bool], at: Int, cell: Int, scale: Int) -> Walked? {
   decreases max(scale, 0)
   claim if result is some(walked) and not is_gap(cell, scale) { at < walked.at <= stream.size }
 
@@ -237,7 +238,7 @@ pub spec fn narrowed(stream: [Bool], at: Int, cell: Int, scale: Int) -> Walked? 
   }
 
   if at >= stream.size { return none }
-  narrowed(stream, at + 1, followed_by(cell, stream, at, 1), scale - 1)
+  halved(stream, at + 1, followed_by(cell, stream, at, 1), scale - 1)
 }
 
 pub spec fn are_weights(weights: [Int]) -> Bool {

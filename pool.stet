@@ -37,7 +37,7 @@ pub spec fn Pool.state<S: Source>(self, reader: Reader<S>) -> State {
 // Whether a number below `range` can be put back. If this called `u64.max_value()`, a careful
 // program that has a Map, as any deal does, would have to assume that it returns, and lose all its
 // bounds.
-pub spec fn Pool.has_room(self, range: Int) -> Bool { @range * range < 1 << 64 }
+pub spec fn Pool.can_put_back(self, range: Int) -> Bool { @range * range < 1 << 64 }
 
 // Returns how many bits the next draw keeps in the pool beyond those that it needs. Each one halves
 // the chance that the draw has to start again, which is when randomness is lost. But they're read
@@ -86,7 +86,7 @@ internal inline fn Pool.draw_digits<S: Source>(
 ) -> u64 fails Dry | S.Failure {
   proved require not reader.has_failed
   claim fails == reader.has_failed
-  claim if succeeds { result < 1 << count and @has_room(1 << count) }
+  claim if succeeds { result < 1 << count and @can_put_back(1 << count) }
   claim every stream: List<Bool> {
     if reader.is_reading(stream) {
       (old reader).is_reading(stream)
@@ -113,7 +113,7 @@ inline fn Pool.draw<S: Source>(
   proved require not reader.has_failed
   claim fails == reader.has_failed
   claim if succeeds {
-    result < limit and @has_room(limit) and reader.bits_used() >= before.at
+    result < limit and @can_put_back(limit) and reader.bits_used() >= before.at
   }
 
   claim every stream: List<Bool> {
@@ -181,7 +181,7 @@ inline fn divide(number: u64, limit: u64, width: Width, by_shifting: Bool) -> (u
 // Adds the part of a draw that its answer didn't reveal, which has to be uniform below `range`.
 internal inline fn Pool.put_back(edit self, value: u64, range: u64) {
   require value < range
-  proved require @has_room(range)
+  proved require @can_put_back(range)
   claim never panics
   claim @value == old @value * range + value and @range == old @range * range
   claim @draws == old @draws

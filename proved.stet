@@ -23,7 +23,7 @@ pub AnySource is Source {
   }
 }
 
-pub fn draw_each(
+pub fn draw_numbers_and_choices(
   take source: AnySource,
   count: Int,
   a: Int,
