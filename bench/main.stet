@@ -75,6 +75,11 @@ fn main() {
   })
 
   measure("deal(5, 52)", many / 10, (edit sampler) => u64(sampler.deal(5, 52)[4]))
+  measure(
+    "deal_big(5, 10^77)",
+    many / 50,
+    (edit sampler) => sampler.deal_big(5, medium)[4].limbs[0],
+  )
   small_urn = Urn.new([1, 2, 3, 4])
   large_urn = Urn.new(List.filled_by(1_000_000, at => 1 + at % 50))
   measure("draw, an urn of 4", many / 10, (edit sampler) => u64(sampler.draw(small_urn)))

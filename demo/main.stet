@@ -32,6 +32,7 @@ fn show_each_draw() {
   sampler.shuffle(edit names)
   Console.print("A running order: {names}")
   Console.print("Three records to audit, of a billion: {sampler.deal(3, 1_000_000_000)}")
+  Console.print("Two different numbers below a googol: {sampler.deal_big(2, googol)}")
 
   var tickets = Urn.new([5, 0, 3, 2, 4])
   Console.print("Two winners, who are never entrant 1: {sampler.draw_winners(edit tickets, 2)}")

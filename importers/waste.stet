@@ -1,7 +1,7 @@
-// Checks README.md's figures for the bits that a very long run of choices wastes. It takes 5 to 10
-// minutes: `stet build slow/waste.stet -o tmp/waste && tmp/waste`.
+// Checks the published figures for the bits that a very long run of choices wastes. slow/waste.sh
+// runs it.
 
-import fairdraw { Sampler, Weights }
+import me/fairdraw { Sampler, Weights }
 import random
 
 // Returns the extra bits that have been used after 100 million draws, and after a billion.
@@ -28,7 +28,7 @@ fn information(counts: [Int], shares: [Int]) -> F64 {
 fn confirm(shares: [Int], expected: Str) {
   found = waste(shares)
   Console.print("{shares.size} weights: {found} extra bits")
-  if found != expected { panic("README.md gives other figures") }
+  if found != expected { panic("the published figures differ") }
 }
 
 fn main() {
