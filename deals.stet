@@ -80,6 +80,8 @@ internal fn draw_partners<P: Place, S: Source>(
   var partners = List<P>()
   for place in 0..count {
     invariant not reader.has_failed and partners.size == place
+
+    // No partner is before its own place, or beyond the last.
     invariant are_partners(numbers_of(partners), places)
     invariant every stream: List<Bool> {
       if reader.is_reading(stream) {

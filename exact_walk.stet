@@ -42,6 +42,8 @@ internal fn walk_exactly<S: Source>(
   var cursor = Cursor.new(from, cell, depth)
   loop {
     decreases reader.bits_to_go()
+
+    // The cell always starts in the cursor's outcome, so no other outcome can hold it.
     invariant cursor.is_within(weights)
     invariant every stream: List<Bool> {
       if reader.is_reading(stream) {
@@ -77,7 +79,6 @@ fn Cursor.new(take outcome: Outcome, cell: u64, depth: Depth) -> Cursor {
   proved require cell < 1 << depth, outcome.starts_by(cell * outcome.weights().sum(), depth)
   claim result.is_within(weights) and result.cell.number == cell and result.depth == depth
 
-  proof power_is_shift(depth)
   total = outcome.total().to_integer()
   var distance = outcome.end(depth).to_integer().sub(total.mul_int(Int(cell)))
   if distance.sign() <= 0 { outcome.move_on(edit distance, depth) }

@@ -237,7 +237,6 @@ pub proof fn one_try_for_each_double(
   cells_are_in_order(rank, highest, scale)
   cell_holds_the_gap(rank, scale)
   halving_follows_the_digits(stream, at, first + picked, scale, rank)
-  one_way_to_split(first + picked, number_at(stream, at, depth), its_cell, its_bits, 1 << depth)
 }
 
 // The event that gives a lone half has just the odds of its gap, out of the whole range's width.
@@ -356,7 +355,6 @@ proof fn gap_is_its_cell(rank: Int) {
   magnitude = max(rank, -1 - rank)
   scale = gap_scale(rank)
   prove in_tiniest_units(magnitude) == gap_number(magnitude) * (1 << scale)
-  prove in_tiniest_units(magnitude + 1) == (gap_number(magnitude) + 1) * (1 << scale)
 }
 
 proof fn cells_are_in_order(lower: Int, higher: Int, scale: Int) {
@@ -378,12 +376,6 @@ proof fn cell_holds_the_gap(rank: Int, scale: Int) {
     cell_holds_the_gap(rank, scale - 1)
     prove 0 <= cell_holding(rank, scale - 1) - 2 * cell_holding(rank, scale) <= 1
   }
-}
-
-proof fn one_way_to_split(high: Int, low: Int, other_high: Int, other_low: Int, base: Int) {
-  require 0 <= low < base, 0 <= other_low < base
-  claim (high * base + low == other_high * base + other_low)
-    == (high == other_high and low == other_low)
 }
 
 proof fn halving_follows_the_digits(stream: [Bool], at: Int, cell: Int, scale: Int, rank: Int) {
@@ -424,7 +416,6 @@ proof fn digits_are_the_gaps(stream: [Bool], start: Int, bits: Int, end: Int) {
     and number_at(stream, start, end - start) == gap_number(bits)
 
   gap_is_its_cell(bits)
-  prove gap_scale(bits) == start + 1074 - end
 }
 
 proof fn too_few_digits(stream: [Bool], at: Int, cell: Int, scale: Int) {
