@@ -1,8 +1,8 @@
 // Checks the published figures for the bits that a very long run of choices wastes. slow/waste.sh
 // runs it.
 
-import me/fairdraw { Sampler, Weights }
 import random
+import me/fairdraw { Sampler, Weights }
 
 // Returns the extra bits that have been used after 100 million draws, and after a billion.
 fn waste(shares: [Int]) -> Text {
